@@ -1,0 +1,36 @@
+test "every spelling of a name gives the same name" {
+  expect Name.parse(each("a/b", "./a/b", "a//b", "a/./b", "a/b/", "././a/b/.")) == "a/b"
+}
+
+test "the top group may be written as a dot or as nothing" {
+  expect Name.parse(each(".", "", "./", "./.")) == top
+}
+
+test "a name that depends on where it's used is refused" {
+  expect Name.parse(each("/", "/a", "//a", "..", "../a", "a/..", "a/../b", "./../a")) is none
+}
+
+test "dots, spaces and capitals inside a part are kept" {
+  text = each(".git/HEAD", "a..b", "...", "a b/ c", "Café/É")
+  expect Name.parse(text) is some(name) and Str(name) == text
+}
+
+test "a name is a member of its parent" {
+  expect Name("a/b/c").parent() == "a/b" and Name("a").parent() == top and top.parent() == top
+  expect Name("a/b/c").as_item_member() == "c" and Name("a").as_item_member() == "a"
+  expect Name("a/b").as_group_member() == "b/"
+}
+
+type Piece = letter | dot | slash
+
+test "any text is refused or has a spelling that reads back" (pieces: List<Piece>) {
+  text = pieces
+    .map(piece => match piece {
+      :letter => "a"
+      :dot => "."
+      :slash => "/"
+    })
+    .join("")
+  expect (Name.parse(text) is none) == (text.starts_with("/") or text.split('/').has(".."))
+  if Name.parse(text) is some(name) { expect Name.parse(Str(name)) == name }
+}

@@ -4,5 +4,9 @@
 pub module
 
 import ./src/names
+import ./src/snapshot
 
 pub type Name = names.Name
+pub type Fingerprint = snapshot.Fingerprint
+pub type Snapshot = snapshot.Snapshot
+pub type SnapshotError = snapshot.SnapshotError

@@ -1,0 +1,90 @@
+// What a test observed in one run, and how that run ended.
+//
+// Recording never fails. What can't be recorded leaves a gap instead, so that the test is run again
+// even if its runner ignores the problem.
+
+import ./names { Name }
+import ./snapshot { Fingerprint }
+
+// A test that was skipped, canceled or timed out is `unfinished`.
+pub type Verdict = passed | failed | unfinished
+
+pub data Run { verdict: Verdict, record: Record }
+
+pub type Record {
+  pub readonly reads: Map<Name, Fingerprint>,
+  // The members that were seen in each group. Those that are groups themselves end with a slash.
+  pub readonly listings: Map<Name, Set<Text>>,
+  // Each name that wasn't found, with any items that the test used in its place.
+  pub readonly misses: Map<Name, Set<Name>>,
+  pub readonly gaps: Set<Gap>,
+}
+
+// Why a record can't be trusted to hold all that the test depends on.
+pub type Gap = reported(Text) | bad_name(Text) | changed_during_run(Name)
+
+pub Gap is Shown {
+  fn text(self) -> Text {
+    match self {
+      :reported(why) => why
+      :bad_name(name) => "\"{name}\" isn't a relative path without \"..\""
+      :changed_during_run(name) => "{name} changed while the test ran"
+    }
+  }
+}
+
+pub fn Record.new() -> Record {
+  Record { reads: Map(), listings: Map(), misses: Map(), gaps: Set() }
+}
+
+// Records that the test read an item, or only checked that it was there.
+pub fn Record.read(edit self, name: Str, fingerprint: Str) {
+  item = checked_name(name, edit @gaps) else return
+  if @reads.get(item) is some(earlier) and earlier != fingerprint {
+    @gaps.add(:changed_during_run(item))
+  }
+
+  @reads[item] = fingerprint
+}
+
+// Records a group's direct members, in any order, as in ["a.json", "old/"].
+pub fn Record.listed(edit self, name: Str, members: [Text]) {
+  group = checked_name(name, edit @gaps) else return
+  seen = Set.of(members)
+  if @listings.get(group) is some(earlier) and earlier != seen {
+    @gaps.add(:changed_during_run(group))
+  }
+
+  @listings[group] = seen
+}
+
+// Records that the test looked for an item or a group, and found nothing.
+pub fn Record.missed(edit self, name: Str) {
+  missing = checked_name(name, edit @gaps) else return
+  if not @misses.has(missing) { @misses[missing] = Set() }
+}
+
+// Records a search that tried some names in vain and then read `found`. An item that's later
+// created under one of those names would shadow it.
+pub fn Record.searched(edit self, tried: [Text], found: Str, fingerprint: Str) {
+  @read(found, fingerprint)
+  fallback = Name.parse(found)
+  for name in tried {
+    missing = checked_name(name, edit @gaps) else continue
+    edit fallbacks = @misses.get_or_insert(missing, Set())
+    if fallback is some(item) { fallbacks.add(item) }
+  }
+}
+
+// Records that the test depends on something that wasn't traced, such as the network or the clock.
+pub fn Record.mark_incomplete(edit self, why: Str) { @gaps.add(:reported(why)) }
+
+pub fn Record.is_empty(self) -> Bool {
+  @reads.is_empty() and @listings.is_empty() and @misses.is_empty()
+}
+
+fn checked_name(text: Str, edit gaps: Set<Gap>) -> Name? {
+  name = Name.parse(text)
+  if name is none { gaps.add(:bad_name(text)) }
+  name
+}

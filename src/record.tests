@@ -1,0 +1,47 @@
+test "seeing the same thing twice records it once" {
+  var record = Record()
+  record.read("a", "1")
+  record.read("./a", "1")
+  record.listed("g", ["x", "y/"])
+  record.listed("g/", ["y/", "x", "x"])
+  record.missed("m")
+  record.missed("m/.")
+  expect record.reads.size == 1 and record.listings.size == 1 and record.misses.size == 1
+  expect record.gaps.is_empty()
+}
+
+test "an item or a group that's seen in two states leaves a gap" {
+  var record = Record()
+  for fingerprint in ["1", "2", "1"] { record.read("a", fingerprint) }
+  record.listed("g", [])
+  record.listed("g", ["x"])
+  expect record.gaps.keys() == [:changed_during_run("a"), :changed_during_run("g")]
+}
+
+test "a search keeps what it missed, and what it used instead" {
+  var record = Record()
+  record.searched(["a", "b"], "c", "1")
+  record.searched(["a"], "d", "2")
+  record.missed("a")
+  expect record.misses["a"].keys() == ["c", "d"] and record.misses["b"].keys() == ["c"]
+  expect record.reads["c"] == "1" and record.reads["d"] == "2"
+}
+
+test "a bad name leaves a gap, wherever it's given" {
+  var record = Record()
+  match each(0..5) {
+    0 => record.read("../a", "1")
+    1 => record.listed("../a", [])
+    2 => record.missed("../a")
+    3 => record.searched(["../a"], "b", "1")
+    else => record.searched(["b"], "../a", "1")
+  }
+
+  expect record.gaps.keys() == [:bad_name("../a")]
+}
+
+test "a runner can report a gap" {
+  var record = Record()
+  record.mark_incomplete("used the network")
+  expect record.gaps.map(gap => "{gap}") == ["used the network"]
+}

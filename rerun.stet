@@ -4,6 +4,7 @@
 pub module
 
 import ./src/names
+import ./src/reasons
 import ./src/record
 import ./src/snapshot
 
@@ -15,3 +16,4 @@ pub type Record = record.Record
 pub type Gap = record.Gap
 pub type Run = record.Run
 pub type Verdict = record.Verdict
+pub type Reason = reasons.Reason

@@ -1,0 +1,63 @@
+import ./helpers { passed, snapshot_of }
+
+fn why(run: Run, now: Str) -> List<Text> {
+  reasons_to_rerun(run, snapshot_of(now)).map(reason => "{reason}")
+}
+
+test "a verdict stands until an item that was read changes" {
+  run = passed(record => record.read("a", "1"))
+  expect why(run, each("a=1", "a=1 b=2")).is_empty()
+  expect why(run, "a=2") == ["a has changed"]
+  expect why(run, each("", "a/b=1")) == ["a is gone"]
+}
+
+test "only a pass stands" {
+  run = passed(record => record.read("a", "1"))
+  expect why(Run { ..run, verdict: :failed }, "a=1") == ["it failed last time"]
+  expect why(Run { ..run, verdict: :unfinished }, "a=1") == ["it didn't finish last time"]
+}
+
+test "an incomplete or empty record is never trusted" {
+  var run = passed(_ => {})
+  expect why(run, "") == ["its record is empty"]
+  run.record.read("a", "1")
+  run.record.mark_incomplete("used the clock")
+  expect why(run, "a=1") == ["its record is incomplete: used the clock"]
+}
+
+test "a listing depends on the direct members, and not on their contents" {
+  run = passed(record => record.listed("g", ["x", "sub/"]))
+  expect why(run, each("g/x=1 g/sub/", "g/sub/y=1 g/x=2 gx=1")).is_empty()
+  expect why(run, "g/y=1 g/sub/") == ["y was added to g", "x was removed from g"]
+  expect why(run, each("", "g=1")) == ["the group g is gone"]
+}
+
+test "a listing notices an item that turns into a group" {
+  run = passed(record => record.listed(".", ["x"]))
+  expect why(run, "x/y=1") == ["x/ was added to .", "x was removed from ."]
+}
+
+test "an empty group isn't the same as none" {
+  run = passed(record => record.listed("g", []))
+  expect why(run, "g/").is_empty()
+  expect why(run, "") == ["the group g is gone"]
+}
+
+test "a miss stands until an item or a group takes the name" {
+  run = passed(record => record.missed("./a//b"))
+  expect why(run, each("", "a/c=1", "a/bc=1", "b=1")).is_empty()
+  expect why(run, each("a/b=1", "a/b=", "a/b/", "a/b/c/d=1")) == ["a/b now exists"]
+}
+
+test "a new item shadows an old one only if it comes earlier in the search" {
+  run = passed(record => record.searched(["first/x"], "second/x", "1"))
+  expect why(run, "second/x=1 third/x=1").is_empty()
+  expect why(run, "first/x=1 second/x=1") == ["first/x now shadows second/x"]
+  expect why(run, "first/x=1") == ["second/x is gone", "first/x now exists"]
+}
+
+test "a name that was both read and missed never matches" {
+  var run = passed(record => record.missed("a"))
+  run.record.read("a", "1")
+  expect why(run, each("", "a=1")).size == 1
+}

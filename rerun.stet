@@ -3,6 +3,7 @@
 
 pub module
 
+import ./src/changes
 import ./src/names
 import ./src/reasons
 import ./src/record
@@ -17,6 +18,7 @@ pub type Gap = record.Gap
 pub type Run = record.Run
 pub type Verdict = record.Verdict
 pub type Reason = reasons.Reason
+pub type Change = changes.Change
 
 // Tests are in the order that they were given in.
 pub data Plan {
@@ -24,6 +26,8 @@ pub data Plan {
   reruns: Map<Text, List<Reason>>,
   // The tests whose passes still stand.
   skipped: List<Text>,
+  // The changed items that no test's last run would have noticed.
+  unwatched: Map<Name, Change>,
 }
 
 // Two tests with one name would share a record, so one's pass could hide the other's failure.
@@ -34,8 +38,10 @@ DuplicateTest is Shown {
 }
 
 // Decides which of `tests` to run, given each one's last run and a snapshot of all that they could
-// see now. Runs of tests that no longer exist are ignored.
-pub fn plan(tests: [Text], runs: Map<Text, Run>, now: Snapshot) -> Plan fails DuplicateTest {
+// see now. Runs of tests that no longer exist are ignored. `before` is the snapshot that unwatched
+// changes are measured from, and has no effect on which tests are run.
+pub fn plan(tests: [Text], runs: Map<Text, Run>, before: Snapshot, now: Snapshot) -> Plan
+    fails DuplicateTest {
   check_distinct(tests)
 
   var reruns = Map<Text, List<Reason>>(), skipped = List<Text>()
@@ -48,7 +54,17 @@ pub fn plan(tests: [Text], runs: Map<Text, Run>, now: Snapshot) -> Plan fails Du
     if why.is_empty() { skipped.push(name) } else { reruns[name] = why }
   }
 
-  Plan { reruns, skipped }
+  unwatched = changes.unwatched_changes(watched_by(tests, runs), before, now)
+  Plan { reruns, skipped, unwatched }
+}
+
+fn watched_by(tests: [Text], runs: Map<Text, Run>) -> changes.Watched {
+  var watched = changes.Watched()
+  for name in tests {
+    if runs.get(name) is some(run) { watched.add(run.record) }
+  }
+
+  watched
 }
 
 fn check_distinct(tests: [Text]) {

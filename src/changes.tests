@@ -1,0 +1,33 @@
+import ./helpers { passed, snapshot_of }
+
+fn unwatched(before: Str, now: Str, observe: fn(edit Record)) -> List<Text> {
+  var watched = Watched()
+  watched.add(passed(observe).record)
+  found = unwatched_changes(watched, snapshot_of(before), snapshot_of(now))
+  found.map((item, change) => "{item} {change.name}")
+}
+
+test "every kind of change is reported, and an unchanged item isn't" {
+  expect unwatched("a=1 b=1 c=1", "a=1 b=2 d=1", _ => {}) == ["b edited", "d created", "c removed"]
+}
+
+test "an item that's read or looked for is watched" {
+  expect unwatched("a=1", each("a=2", ""), record => record.read("a", "1")).is_empty()
+  expect unwatched("", "a=1", record => record.missed("a")).is_empty()
+}
+
+test "a listing watches its members come and go, but not their contents" {
+  found = unwatched("g/a=1 g/b=1", "g/a=2 g/c=1", record => record.listed("g", ["a", "b"]))
+  expect found == ["g/a edited"]
+}
+
+test "a listing watches a deeper item only if a member comes or goes with it" {
+  before = "g/kept/a=1 g/gone/deep/a=1"
+  now = "g/kept/b=1 g/new/deep/a=1"
+  found = unwatched(before, now, record => record.listed("g", ["kept/", "gone/"]))
+  expect found == ["g/kept/b created", "g/kept/a removed"]
+}
+
+test "a missing group watches the items that create it" {
+  expect unwatched("", "g/x/a=1 h/a=1", record => record.missed("g")) == ["h/a created"]
+}

@@ -1,0 +1,195 @@
+// Runs imaginary tests in a small world that keeps changing, and compares each plan with what
+// running them again would show. The model uses none of the package's code to work that out.
+
+import rerun { Record, Run, Snapshot, Verdict }
+
+// There are few places, so that steps often overlap. "ab" starts like "a", but isn't inside it.
+table Place | path: Str {
+  a         | "a"
+  ab        | "ab"
+  a_b       | "a/b"
+  a_c       | "a/c"
+  a_b_c     | "a/b/c"
+  d_e_f     | "d/e/f"
+}
+
+table Target | path: Str {
+  top        | "."
+  a          | "a"
+  ab         | "ab"
+  a_b        | "a/b"
+  a_b_c      | "a/b/c"
+  d          | "d"
+  d_e        | "d/e"
+}
+
+type World { files: Map<Text, Text> = Map(), folders: Set<Text> = Set() }
+
+// The paths of everything in the world, where a folder's ends with a slash.
+fn World.paths(self) -> List<Text> { @files.keys() + @folders.map(folder => "{folder}/") }
+
+fn World.list(self, folder: Str) -> List<Text>? {
+  prefix = if folder == "." { "" } else { "{folder}/" }
+  inside = @paths().filter(path => path.starts_with(prefix))
+  if inside.is_empty() and folder != "." { return none }
+
+  var members = List<Text>()
+  for path in inside {
+    (first, rest) = path[prefix.size..].cut('/')
+    if first != "" {
+      members.push_unique(if rest is none { "{first}" } else { "{first}/" })
+    }
+  }
+
+  members.sorted()
+}
+
+fn World.snapshot(self) -> Snapshot {
+  var snapshot = Snapshot()
+  for path, contents in @files { snapshot.add(path, contents) }
+  for folder in @folders { snapshot.add_group(folder) }
+  snapshot
+}
+
+type Query = file(Text) | folder(Text) | anything(Text)
+type Answer { contents: Text? = none, members: List<Text>? = none, is_folder: Bool = false }
+
+fn World.answer(self, query: Query) -> Answer {
+  match query {
+    :file(path) => Answer { contents: @files.get(path) }
+    :folder(path) => Answer { members: @list(path) }
+    :anything(path) => Answer { contents: @files.get(path), is_folder: @list(path) is not none }
+  }
+}
+
+// What the model remembers of a test's last run.
+type Memory { is_sound_pass: Bool, world: World, queries: List<Query> }
+
+// A test opens each of its targets, and reads or lists whatever is there.
+fn run_test(world: World, targets: [Target], verdict: Verdict, is_traced: Bool) -> (Run, Memory) {
+  var record = Record(), queries = List<Query>(), tried = List<Text>()
+  for target in targets {
+    path = target.path
+    if world.files.get(path) is some(contents) {
+      record.searched(tried, "./{path}", contents)
+      queries.push(:file(path))
+      tried.clear()
+    } else if world.list(path) is some(members) {
+      record.listed("{path}/", members)
+      queries.push(:folder(path))
+    } else {
+      tried.push(path)
+      queries.push(:anything(path))
+    }
+  }
+
+  for path in tried { record.missed(path) }
+  if not is_traced { record.mark_incomplete("not traced") }
+  is_sound_pass = verdict == :passed and is_traced and not targets.is_empty()
+  (Run { verdict, record }, Memory { is_sound_pass, world, queries })
+}
+
+fn Memory.can_tell_apart(self, one: World, other: World) -> Bool {
+  @queries.any(query => one.answer(query) != other.answer(query))
+}
+
+// A change is watched if making it alone would alter the answer to some test's query.
+fn unwatched_in_model(memories: [Memory], before: World, now: World) -> List<Text> {
+  var found = List<Text>()
+  for place in Place.all {
+    path = place.path
+    if before.files.get(path) == now.files.get(path) { continue }
+
+    (base, source) = if now.files.has(path) { (before, now) } else { (now, before) }
+    var altered = copy base
+    altered.files[path] = source.files[path]
+    if memories.any(memory => memory.can_tell_apart(base, altered)) { continue }
+
+    kind = if not now.files.has(path) {
+      "removed"
+    } else if before.files.has(path) {
+      "edited"
+    } else {
+      "created"
+    }
+
+    found.push("{path} {kind}")
+  }
+
+  found.sorted()
+}
+
+type Test = first | second
+
+type Step =
+  | write(Place, Bool)
+  | delete(Place)
+  | make_folder(Place)
+  | delete_folder(Place)
+  | pass(Test, List<Target>)
+  | run_once(Test, Target, Verdict, is_traced: Bool)
+  | move_baseline
+
+test "a plan matches what running the tests again would show" (steps: List<Step>) {
+  var world = World {}, baseline = World {}
+  var runs = Map<Text, Run>(), memories = Map<Text, Memory>()
+  for step in steps {
+    match step {
+      :write(place, contents) => world.files[place.path] = "{contents}"
+      :delete(place) => world.files.swap_remove(place.path)
+      :make_folder(place) => world.folders.add(place.path)
+      :delete_folder(place) => world.folders.swap_remove(place.path)
+      :pass(which, targets) => {
+        (run, memory) = run_test(world, targets, :passed, true)
+        runs[which.name] = run
+        memories[which.name] = memory
+      }
+      :run_once(which, target, verdict, is_traced) => {
+        (run, memory) = run_test(world, [target], verdict, is_traced)
+        runs[which.name] = run
+        memories[which.name] = memory
+      }
+      :move_baseline => baseline = world
+    }
+
+    expect_plan(runs, memories, baseline, world)
+  }
+}
+
+fn expect_plan(runs: Map<Text, Run>, memories: Map<Text, Memory>, before: World, now: World) {
+  tests: List<Text> = ["first", "second"]
+  plan = rerun.plan(tests, runs, before.snapshot(), now.snapshot())
+  standing = tests.filter(name => {
+    memory = memories.get(name) else return false
+    memory.is_sound_pass and not memory.can_tell_apart(memory.world, now)
+  })
+
+  expect plan.skipped == standing
+  expect plan.reruns.keys() == tests.filter(name => not standing.has(name))
+
+  unwatched = plan.unwatched.map((item, change) => "{item} {change.name}")
+  expect unwatched.sorted() == unwatched_in_model(memories.values(), before, now)
+}
+
+// Bit i of `present` says whether the world has a file at place i.
+fn world_of(present: Int) -> World {
+  var world = World {}
+  for at, place in Place.all {
+    if (present >> at) % 2 == 1 { world.files[place.path] = "1" }
+  }
+
+  world
+}
+
+test "every lookup is judged rightly between every two sets of files" {
+  set_time_limit(120s)
+  worlds = List.filled_by(1 << Place.all.size, world_of)
+  for before in worlds {
+    for target in Target.all {
+      (run, memory) = run_test(before, [target], :passed, true)
+      runs: Map<Text, Run> = Map.of_pairs([("first", run)])
+      memories: Map<Text, Memory> = Map.of_pairs([("first", memory)])
+      for now in worlds { expect_plan(runs, memories, before, now) }
+    }
+  }
+}

@@ -3,6 +3,7 @@
 // Recording never fails. What can't be recorded leaves a gap instead, so that the test is run again
 // even if its runner ignores the problem.
 
+import json { Json }
 import ./names { Name }
 import ./snapshot { Fingerprint }
 
@@ -19,6 +20,11 @@ pub type Record {
   pub readonly misses: Map<Name, Set<Name>>,
   pub readonly gaps: Set<Gap>,
 }
+
+// No field has a default, so that a saved record that has lost one is refused and not trusted.
+pub Record is Json
+pub Run is Json
+pub Gap is Json
 
 // Why a record can't be trusted to hold all that the test depends on.
 pub type Gap = reported(Text) | bad_name(Text) | changed_during_run(Name)

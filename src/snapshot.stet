@@ -1,5 +1,6 @@
 // What exists at one moment: every item with its fingerprint, and the groups that hold them.
 
+import json { Json }
 import ./names { Name, top }
 
 // Any text that changes whenever the item does, such as a hash of its contents.
@@ -48,6 +49,32 @@ pub fn Snapshot.add_group(edit self, name: Str) fails SnapshotError {
 // Whether a lookup of this name would find something. A group counts, as a folder can shadow a
 // file.
 pub fn Snapshot.has(self, name: Name) -> Bool { @items.has(name) or @groups.has(name) }
+
+// Members aren't saved but worked out again, so they can't disagree with the items.
+pub data SavedSnapshot is Json { items: Map<Name, Fingerprint>, empty_groups: List<Name> }
+
+pub Snapshot is StandIn {
+  fn stand_in(self) -> SavedSnapshot {
+    empty_groups =
+      @groups.filter_map((name, members) => if members.is_empty() { name } else { none })
+    SavedSnapshot { items: @items, empty_groups }
+  }
+
+  rejection = "can't have an item named \".\""
+
+  fn from_stand_in(take saved: SavedSnapshot) -> Snapshot? {
+    var snapshot = Snapshot()
+    for item, fingerprint in saved.items {
+      snapshot.add(Str(item), fingerprint) catch _ { return none }
+    }
+
+    for group in saved.empty_groups {
+      snapshot.add_group(Str(group)) catch _ { return none }
+    }
+
+    snapshot
+  }
+}
 
 // Adds a member to a group. If the group is new, it's added to its own parent, and so on upward.
 fn add_member(edit groups: Map<Name, Set<Text>>, parent: Name, take first_member: Text) {

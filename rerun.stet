@@ -42,6 +42,23 @@ DuplicateTest is Shown {
 // changes are measured from, and has no effect on which tests are run.
 pub fn plan(tests: [Text], runs: Map<Text, Run>, before: Snapshot, now: Snapshot) -> Plan
     fails DuplicateTest {
+  claim fails == has_duplicate(tests)
+
+  // Each test is rerun or skipped, and it's skipped exactly when its last verdict still stands.
+  claim if succeeds {
+    every name in tests { result.reruns.has(name) != result.skipped.has(name) }
+  }
+
+  claim if succeeds {
+    every name in result.skipped {
+      tests.has(name) and runs.get(name) is some(run) and reasons.still_stands(run, now)
+    }
+  }
+
+  claim if succeeds {
+    every name, why in result.reruns { tests.has(name) and is_justified(why, runs.get(name), now) }
+  }
+
   check_distinct(tests)
 
   var reruns = Map<Text, List<Reason>>(), skipped = List<Text>()
@@ -58,6 +75,13 @@ pub fn plan(tests: [Text], runs: Map<Text, Run>, before: Snapshot, now: Snapshot
   Plan { reruns, skipped, unwatched }
 }
 
+spec fn is_justified(why: [Reason], last_run: Run?, now: Snapshot) -> Bool {
+  run = last_run else return why == [:new_test]
+  not reasons.still_stands(run, now)
+    and why.size > 0
+    and every reason in why { reasons.is_true(reason, run, now) }
+}
+
 fn watched_by(tests: [Text], runs: Map<Text, Run>) -> changes.Watched {
   var watched = changes.Watched()
   for name in tests {
@@ -67,7 +91,13 @@ fn watched_by(tests: [Text], runs: Map<Text, Run>) -> changes.Watched {
   watched
 }
 
+spec fn has_duplicate(tests: [Text]) -> Bool {
+  any i in 0..tests.size { tests[..i].has(tests[i]) }
+}
+
 fn check_distinct(tests: [Text]) {
+  claim fails == has_duplicate(tests)
+
   var seen = Set<Text>()
   for name in tests {
     if not seen.add(name) { fail DuplicateTest { name } }

@@ -37,12 +37,79 @@ pub Reason is Shown {
   }
 }
 
+// The rule for skipping a test. It's kept apart from the code below, which is proved to follow it.
+pub spec fn still_stands(run: Run, now: Snapshot) -> Bool {
+  is_complete_pass(run)
+    and reads_match(run.record, now)
+    and listings_match(run.record, now)
+    and misses_match(run.record, now)
+}
+
+spec fn is_complete_pass(run: Run) -> Bool {
+  run.verdict == :passed
+    and run.record.gaps.size == 0
+    and run.record.reads.size + run.record.listings.size + run.record.misses.size > 0
+}
+
+spec fn reads_match(record: Record, now: Snapshot) -> Bool {
+  every item, seen in record.reads { now.items.get(item) == seen }
+}
+
+spec fn listings_match(record: Record, now: Snapshot) -> Bool {
+  every group, seen in record.listings {
+    now.groups.get(group) is some(current) and have_same_members(seen, current)
+  }
+}
+
+spec fn have_same_members(seen: Set<Text>, current: Set<Text>) -> Bool {
+  (every member in seen { current.has(member) }) and every member in current { seen.has(member) }
+}
+
+spec fn misses_match(record: Record, now: Snapshot) -> Bool {
+  every name, _ in record.misses { not now.items.has(name) and not now.groups.has(name) }
+}
+
+// What each reason says about a test's last run and the present.
+pub spec fn is_true(reason: Reason, run: Run, now: Snapshot) -> Bool {
+  match reason {
+    :new_test => false
+    :failed => run.verdict == :failed
+    :unfinished => run.verdict == :unfinished
+    :incomplete(gap) => run.record.gaps.has(gap)
+    :empty_record => run.record.reads.size + run.record.listings.size + run.record.misses.size == 0
+    :changed(item) => run.record.reads.get(item) is some(seen)
+      and now.items.get(item) is some(current)
+      and current != seen
+    :removed(item) => run.record.reads.has(item) and not now.items.has(item)
+    :group_removed(group) => run.record.listings.has(group) and not now.groups.has(group)
+    :member_added(group, member) => is_only_in(now.groups, run.record.listings, group, member)
+    :member_removed(group, member) => is_only_in(run.record.listings, now.groups, group, member)
+    :appeared(name) => run.record.misses.has(name) and (now.items.has(name) or now.groups.has(name))
+    :shadows(name, hidden) => run.record.misses.get(name) is some(fallbacks)
+      and fallbacks.has(hidden)
+      and now.items.has(hidden)
+      and (now.items.has(name) or now.groups.has(name))
+  }
+}
+
+spec fn is_only_in(
+  one: Map<Name, Set<Text>>,
+  other: Map<Name, Set<Text>>,
+  group: Name,
+  member: Text,
+) -> Bool {
+  one.get(group) is some(these)
+    and other.get(group) is some(those)
+    and these.has(member)
+    and not those.has(member)
+}
+
 // Returns every reason to run a test again, and none if its verdict still stands.
 pub fn reasons_to_rerun(run: Run, now: Snapshot) -> List<Reason> {
-  run_reasons(run)
-    + read_reasons(run.record, now)
-    + listing_reasons(run.record, now)
-    + miss_reasons(run.record, now)
+  claim result.is_empty() == still_stands(run, now)
+  claim every reason in result { is_true(reason, run, now) }
+
+  run_reasons(run) + read_reasons(run, now) + listing_reasons(run, now) + miss_reasons(run, now)
 }
 
 // The reasons that hold whether or not anything has changed.
@@ -60,9 +127,12 @@ fn run_reasons(run: Run) -> List<Reason> {
   reasons
 }
 
-fn read_reasons(record: Record, now: Snapshot) -> List<Reason> {
+fn read_reasons(run: Run, now: Snapshot) -> List<Reason> {
+  claim result.is_empty() == reads_match(run.record, now)
+  claim every reason in result { is_true(reason, run, now) }
+
   var reasons = List<Reason>()
-  for item, seen in record.reads {
+  for item, seen in run.record.reads {
     match now.items.get(item) {
       none => reasons.push(:removed(item))
       some(current) => if current != seen { reasons.push(:changed(item)) }
@@ -72,9 +142,12 @@ fn read_reasons(record: Record, now: Snapshot) -> List<Reason> {
   reasons
 }
 
-fn listing_reasons(record: Record, now: Snapshot) -> List<Reason> {
+fn listing_reasons(run: Run, now: Snapshot) -> List<Reason> {
+  claim result.is_empty() == listings_match(run.record, now)
+  claim every reason in result { is_true(reason, run, now) }
+
   var reasons = List<Reason>()
-  for group, seen in record.listings {
+  for group, seen in run.record.listings {
     match now.groups.get(group) {
       none => reasons.push(:group_removed(group))
       some(current) => reasons.append(member_reasons(group, seen, current))
@@ -85,6 +158,16 @@ fn listing_reasons(record: Record, now: Snapshot) -> List<Reason> {
 }
 
 fn member_reasons(group: Name, seen: Set<Text>, current: Set<Text>) -> List<Reason> {
+  claim result.is_empty() == have_same_members(seen, current)
+  claim every reason in result {
+    match reason {
+      :member_added(name, member) => name == group and current.has(member) and not seen.has(member)
+      :member_removed(name, member) =>
+        name == group and seen.has(member) and not current.has(member)
+      else => false
+    }
+  }
+
   var reasons = List<Reason>()
   for member in current {
     if not seen.has(member) { reasons.push(:member_added(group, member)) }
@@ -97,9 +180,12 @@ fn member_reasons(group: Name, seen: Set<Text>, current: Set<Text>) -> List<Reas
   reasons
 }
 
-fn miss_reasons(record: Record, now: Snapshot) -> List<Reason> {
+fn miss_reasons(run: Run, now: Snapshot) -> List<Reason> {
+  claim result.is_empty() == misses_match(run.record, now)
+  claim every reason in result { is_true(reason, run, now) }
+
   var reasons = List<Reason>()
-  for name, fallbacks in record.misses {
+  for name, fallbacks in run.record.misses {
     if now.has(name) { reasons.append(appearance_reasons(name, fallbacks, now)) }
   }
 
@@ -108,6 +194,15 @@ fn miss_reasons(record: Record, now: Snapshot) -> List<Reason> {
 
 // An item that's gone can't be shadowed, so one that was moved to `name` is said to have appeared.
 fn appearance_reasons(name: Name, fallbacks: Set<Name>, now: Snapshot) -> List<Reason> {
+  claim not result.is_empty()
+  claim every reason in result {
+    reason == :appeared(name)
+      or (reason is :shadows(found, hidden)
+        and found == name
+        and fallbacks.has(hidden)
+        and now.items.has(hidden))
+  }
+
   var reasons = List<Reason>()
   for item in fallbacks {
     if now.items.has(item) { reasons.push(:shadows(name, item)) }

@@ -7,9 +7,20 @@ pub type Name = distinct Text where is_canonical(it)
 // The group that holds everything else.
 pub const top: Name = "."
 
+// This goes by positions, and not by splitting, so that a name's parent is provably a name too.
 fn is_canonical(text: Str) -> Bool {
-  text == "." or text.split('/').all(part => part != "" and part != "." and part != "..")
+  text == "." or every at in 0..=text.size { not starts_bad_part(text, at) }
 }
+
+// Whether a part that's empty, "." or ".." starts at this position.
+fn starts_bad_part(text: Str, at: Size) -> Bool {
+  is_edge(text, at - 1)
+    and (is_edge(text, at)
+      or (text.get(at) == '.'
+        and (is_edge(text, at + 1) or (text.get(at + 1) == '.' and is_edge(text, at + 2)))))
+}
+
+fn is_edge(text: Str, at: Int) -> Bool { text.get(at) is none | some('/') }
 
 // Reads a name, dropping any "." parts and extra slashes. Returns none for an absolute path or one
 // with "..", since only the caller can tell which other name it stands for.
@@ -23,12 +34,24 @@ pub fn Name.parse(text: Str) -> Name? {
 
 // The group that this name is directly in. For the top group, that's itself.
 pub fn Name.parent(self) -> Name {
+  claim never panics
+  claim if Str(self).has('/') {
+    Str(self) == Str(result) + "/" + @as_item_member()
+  } else {
+    result == top
+  }
+
   (parent, rest) = Str(self).cut_last('/')
   if rest is none { top } else { Name(parent) }
 }
 
 // What a listing of the parent shows for an item of this name.
-pub fn Name.as_item_member(self) -> Text { Str(self).cut_last('/').1 else Text(self) }
+pub fn Name.as_item_member(self) -> Text {
+  claim not result.has('/') and Str(self).ends_with(result)
+  claim Str(self).has('/') or result == Str(self)
+
+  Str(self).cut_last('/').1 else Text(self)
+}
 
 // What it shows for a group. The slash lets a test that walked a tree notice when an item is
 // replaced by a group, which it would have gone into.

@@ -20,6 +20,7 @@ pub type Record {
   pub readonly misses: Map<Name, Set<Name>>,
   pub readonly gaps: Set<Gap>,
 }
+  claim every pub method { forgets_nothing(old self, self) }
 
 // No field has a default, so that a saved record that has lost one is refused and not trusted.
 pub Record is Json
@@ -45,6 +46,8 @@ pub fn Record.new() -> Record {
 
 // Records that the test read an item, or only checked that it was there.
 pub fn Record.read(edit self, name: Str, fingerprint: Str) {
+  claim if Name.parse(name) is some(item) { @reads.get(item) == fingerprint } else { @has_gap() }
+
   item = checked_name(name, edit @gaps) else return
   if @reads.get(item) is some(earlier) and earlier != fingerprint {
     @gaps.add(:changed_during_run(item))
@@ -55,6 +58,12 @@ pub fn Record.read(edit self, name: Str, fingerprint: Str) {
 
 // Records a group's direct members, in any order, as in ["a.json", "old/"].
 pub fn Record.listed(edit self, name: Str, members: [Text]) {
+  claim if Name.parse(name) is some(group) {
+    @listings.get(group) == Set.of(members)
+  } else {
+    @has_gap()
+  }
+
   group = checked_name(name, edit @gaps) else return
   seen = Set.of(members)
   if @listings.get(group) is some(earlier) and earlier != seen {
@@ -66,6 +75,8 @@ pub fn Record.listed(edit self, name: Str, members: [Text]) {
 
 // Records that the test looked for an item or a group, and found nothing.
 pub fn Record.missed(edit self, name: Str) {
+  claim if Name.parse(name) is some(missing) { @misses.has(missing) } else { @has_gap() }
+
   missing = checked_name(name, edit @gaps) else return
   if not @misses.has(missing) { @misses[missing] = Set() }
 }
@@ -73,6 +84,11 @@ pub fn Record.missed(edit self, name: Str) {
 // Records a search that tried some names in vain and then read `found`. An item that's later
 // created under one of those names would shadow it.
 pub fn Record.searched(edit self, tried: [Text], found: Str, fingerprint: Str) {
+  claim if Name.parse(found) is some(item) { @reads.get(item) == fingerprint } else { @has_gap() }
+  claim every name in tried {
+    if Name.parse(name) is some(missing) { @misses.has(missing) } else { @has_gap() }
+  }
+
   @read(found, fingerprint)
   fallback = Name.parse(found)
   for name in tried {
@@ -83,10 +99,25 @@ pub fn Record.searched(edit self, tried: [Text], found: Str, fingerprint: Str) {
 }
 
 // Records that the test depends on something that wasn't traced, such as the network or the clock.
-pub fn Record.mark_incomplete(edit self, why: Str) { @gaps.add(:reported(why)) }
+pub fn Record.mark_incomplete(edit self, why: Str) {
+  claim @has_gap()
+
+  @gaps.add(:reported(why))
+}
 
 pub fn Record.is_empty(self) -> Bool {
   @reads.is_empty() and @listings.is_empty() and @misses.is_empty()
+}
+
+pub spec fn Record.has_gap(self) -> Bool { @gaps.size > 0 }
+
+// An observation is only ever replaced in a record that has a gap, and a gap is never closed.
+spec fn forgets_nothing(earlier: Record, later: Record) -> Bool {
+  (every name, _ in earlier.misses { later.misses.has(name) })
+    and (later.has_gap()
+      or (not earlier.has_gap()
+        and (every item, seen in earlier.reads { later.reads.get(item) == seen })
+        and every group, seen in earlier.listings { later.listings.get(group) == seen }))
 }
 
 fn checked_name(text: Str, edit gaps: Set<Gap>) -> Name? {

@@ -11,6 +11,9 @@ pub type Snapshot {
   // Each group's direct members. Those that are groups themselves end with a slash.
   pub readonly groups: Map<Name, Set<Text>>,
 }
+  // A listing leaves nothing out.
+  claim every item, _ in @items { is_member(@groups, item.parent(), item.as_item_member()) }
+  claim lists_every_group(@groups)
 
 pub type SnapshotError = bad_name(Text) | two_fingerprints(Name)
 
@@ -29,6 +32,21 @@ pub fn Snapshot.new() -> Snapshot {
 
 // Adds an item, and the groups that it's in. A failure changes nothing.
 pub fn Snapshot.add(edit self, name: Str, fingerprint: Str) fails SnapshotError {
+  claim succeeds
+    == (Name.parse(name) is some(item)
+      and item != top
+      and (not (old @items).has(item) or (old @items).get(item) == fingerprint))
+  claim if fails { identical(self, old self) }
+  claim if succeeds {
+    every item: Name {
+      if Name.parse(name) == item {
+        @items.get(item) == fingerprint
+      } else {
+        @items.get(item) == (old @items).get(item)
+      }
+    }
+  }
+
   item = Name.parse(name) else fail :bad_name(name)
   if item == top { fail :bad_name(name) }
   if @items.get(item) is some(known) and known != fingerprint { fail :two_fingerprints(item) }
@@ -78,12 +96,48 @@ pub Snapshot is StandIn {
 
 // Adds a member to a group. If the group is new, it's added to its own parent, and so on upward.
 fn add_member(edit groups: Map<Name, Set<Text>>, parent: Name, take first_member: Text) {
+  claim is_member(groups, parent, old first_member)
+  claim if lacks_only(old groups, parent, old first_member) { lists_every_group(groups) }
+  claim only_grew(old groups, groups)
+
   var group = copy parent, member = first_member
   while not groups.has(group) {
+    invariant only_grew(old groups, groups)
+    invariant (group == parent and member == old first_member)
+      or is_member(groups, parent, old first_member)
+    invariant if lacks_only(old groups, parent, old first_member) {
+      lacks_only(groups, group, member)
+    }
+
     groups[group] = Set.of([member])
     member = group.as_group_member()
     group = group.parent()
   }
 
   groups[group].add(member)
+}
+
+spec fn is_member(groups: Map<Name, Set<Text>>, group: Name, member: Text) -> Bool {
+  groups.get(group) is some(members) and members.has(member)
+}
+
+spec fn lists_every_group(groups: Map<Name, Set<Text>>) -> Bool {
+  every group, _ in groups {
+    group == top or is_member(groups, group.parent(), group.as_group_member())
+  }
+}
+
+// Every group is listed in its parent, except perhaps the one that's about to be.
+spec fn lacks_only(groups: Map<Name, Set<Text>>, parent: Name, member: Text) -> Bool {
+  every group, _ in groups {
+    group == top
+      or is_member(groups, group.parent(), group.as_group_member())
+      or (group.parent() == parent and group.as_group_member() == member)
+  }
+}
+
+spec fn only_grew(earlier: Map<Name, Set<Text>>, later: Map<Name, Set<Text>>) -> Bool {
+  every group, members in earlier {
+    later.has(group) and every member in members { is_member(later, group, member) }
+  }
 }

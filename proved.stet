@@ -1,0 +1,43 @@
+// Laws about several calls. This file is only here for its proofs, so users can't import it.
+
+import ./rerun { Record, Run, Snapshot }
+
+// Creating an item that a test once looked for in vain always selects that test, whatever else it
+// observed and whatever else exists.
+pub fn miss_then_create(
+  take earlier: Record,
+  take others: Snapshot,
+  before: Snapshot,
+  name: Str,
+  fingerprint: Str,
+) -> Bool {
+  claim if succeeds { result }
+
+  var record = earlier, now = others
+  record.missed(name)
+  now.add(name, fingerprint)
+  is_selected(record, before, now)
+}
+
+// So does changing an item that it read.
+pub fn read_then_change(
+  take earlier: Record,
+  take others: Snapshot,
+  before: Snapshot,
+  name: Str,
+  seen: Str,
+  current: Str,
+) -> Bool {
+  claim if succeeds and seen != current { result }
+
+  var record = earlier, now = others
+  record.read(name, seen)
+  now.add(name, current)
+  is_selected(record, before, now)
+}
+
+fn is_selected(record: Record, before: Snapshot, now: Snapshot) -> Bool {
+  var runs = Map<Text, Run>()
+  runs["test"] = Run { verdict: :passed, record }
+  rerun.plan(["test"], runs, before, now).reruns.has("test")
+}

@@ -59,6 +59,24 @@ pub fn plan(tests: [Text], runs: Map<Text, Run>, before: Snapshot, now: Snapshot
     every name, why in result.reruns { tests.has(name) and is_justified(why, runs.get(name), now) }
   }
 
+  // What's reported has changed, and no test watches it directly.
+  claim if succeeds {
+    every item, change in result.unwatched {
+      changes.change_of(item, before, now) == change and not is_watched(item, change, tests, runs)
+    }
+  }
+
+  // Every such item is reported. This leaves out one whose group came or went with it, which a test
+  // may notice further up.
+  claim if succeeds {
+    every item: Name {
+      if changes.change_of(item, before, now) is some(change)
+          and changes.has_lasting_group(item, before, now) {
+        result.unwatched.has(item) or is_watched(item, change, tests, runs)
+      }
+    }
+  }
+
   check_distinct(tests)
 
   var reruns = Map<Text, List<Reason>>(), skipped = List<Text>()
@@ -82,7 +100,22 @@ spec fn is_justified(why: [Reason], last_run: Run?, now: Snapshot) -> Bool {
     and every reason in why { reasons.is_true(reason, run, now) }
 }
 
+spec fn is_watched(item: Name, change: Change, tests: [Text], runs: Map<Text, Run>) -> Bool {
+  any name in tests {
+    runs.get(name) is some(run)
+      and (run.record.reads.has(item)
+        or run.record.misses.has(item)
+        or (change != :edited and run.record.listings.has(item.parent())))
+  }
+}
+
 fn watched_by(tests: [Text], runs: Map<Text, Run>) -> changes.Watched {
+  claim every item: Name {
+    every change: Change {
+      result.covers(item, change) == is_watched(item, change, tests, runs)
+    }
+  }
+
   var watched = changes.Watched()
   for name in tests {
     if runs.get(name) is some(run) { watched.add(run.record) }

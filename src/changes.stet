@@ -33,13 +33,7 @@ fn add_keys<V>(edit known: Set<Name>, observed: Map<Name, V>) {
     known.has(name) == ((old known).has(name) or observed.has(name))
   }
 
-  for key, _ in observed {
-    invariant every name: Name {
-      known.has(name) == ((old known).has(name) or (observed.has(name) and not _rest.has(name)))
-    }
-
-    known.add(key)
-  }
+  for key, _ in observed { known.add(key) }
 }
 
 pub spec fn change_of(item: Name, before: Snapshot, now: Snapshot) -> Change? {

@@ -121,11 +121,13 @@ fn Watched.notices(self, item: Name, change: Change, before: Snapshot, now: Snap
 // Whether a test could tell that an item is there, compared with a snapshot that lacks it. Groups
 // that the snapshot also lacks came or went with the item, so a test that notices one counts too.
 fn Watched.notices_presence(self, item: Name, without: Snapshot) -> Bool {
+  claim terminates
   claim if @listings.has(item.parent()) { result }
   claim if without.groups.has(item.parent()) { result == @listings.has(item.parent()) }
 
   var group = item.parent()
   while not without.groups.has(group) {
+    decreases group.distance_to_top()
     invariant group == item.parent()
       or not (@listings.has(item.parent()) or without.groups.has(item.parent()))
 

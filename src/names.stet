@@ -35,6 +35,7 @@ pub fn Name.parse(text: Str) -> Name? {
 // The group that this name is directly in. For the top group, that's itself.
 pub fn Name.parent(self) -> Name {
   claim never panics
+  claim self == top or result.distance_to_top() < @distance_to_top()
   claim if Str(self).has('/') {
     Str(self) == Str(result) + "/" + @as_item_member()
   } else {
@@ -43,6 +44,11 @@ pub fn Name.parent(self) -> Name {
 
   (parent, rest) = Str(self).cut_last('/')
   if rest is none { top } else { Name(parent) }
+}
+
+// A measure that falls with each step up, which shows that a walk through a name's parents ends.
+pub spec fn Name.distance_to_top(self) -> Int {
+  if self == top { 0 } else { Str(self).size + 1 }
 }
 
 // What a listing of the parent shows for an item of this name.

@@ -11,6 +11,8 @@ pub type Snapshot {
   // Each group's direct members. Those that are groups themselves end with a slash.
   pub readonly groups: Map<Name, Set<Text>>,
 }
+  claim @groups.has(top)
+
   // A listing leaves nothing out.
   claim every item, _ in @items { is_member(@groups, item.parent(), item.as_item_member()) }
   claim lists_every_group(@groups)
@@ -96,12 +98,17 @@ pub Snapshot is StandIn {
 
 // Adds a member to a group. If the group is new, it's added to its own parent, and so on upward.
 fn add_member(edit groups: Map<Name, Set<Text>>, parent: Name, take first_member: Text) {
+  proved require groups.has(top)
+
+  claim terminates
   claim is_member(groups, parent, old first_member)
   claim if lacks_only(old groups, parent, old first_member) { lists_every_group(groups) }
   claim only_grew(old groups, groups)
 
   var group = copy parent, member = first_member
   while not groups.has(group) {
+    decreases group.distance_to_top()
+    invariant groups.has(top)
     invariant only_grew(old groups, groups)
     invariant (group == parent and member == old first_member)
       or is_member(groups, parent, old first_member)

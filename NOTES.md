@@ -16,3 +16,16 @@
 4. No test is rerun for nothing: each comes with reasons, and every reason is true.
 5. No test is lost: each one is either rerun or skipped, and never both.
 6. A changed item that no test watches is always reported, and nothing else is.
+
+## Other rules
+- Tests keep the order that they were given in, among both the reruns and the skipped.
+- A test gets every reason that applies, and not just the first.
+- A failed or incomplete run still watches what it recorded. A deleted test watches nothing, and nor
+  does a new one until it has been run.
+- A listing watches members come and go, and not their contents. Empty groups that come or go aren't
+  reported as unwatched changes.
+- An empty group isn't the same as a missing one, and a name may be both an item and a group.
+- A group that takes a missed name selects the test, just as an item would.
+- Recording never fails. A bad name, or two different views of one item or group, makes the record
+  incomplete.
+- A saved run is refused if it lacks a field, or has a name that isn't in its one spelling.

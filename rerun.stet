@@ -3,6 +3,10 @@
 
 pub module
 
+// These cover every module that this one imports. A runner that crashed or hung would run no tests.
+must not panic
+must terminate
+
 import ./src/changes
 import ./src/names
 import ./src/reasons

@@ -43,6 +43,8 @@ pub fn Name.parent(self) -> Name {
   }
 
   (parent, rest) = Str(self).cut_last('/')
+
+  // The check that this is a name stays in the code, but the claim above shows that it can't fail.
   if rest is none { top } else { Name(parent) }
 }
 

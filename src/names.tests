@@ -21,16 +21,29 @@ test "a name is a member of its parent" {
   expect Name("a/b").as_group_member() == "b/"
 }
 
-type Piece = letter | dot | slash
+table Piece | text: Str {
+  letter    | "a"
+  accented  | "é"
+  dot       | "."
+  slash     | "/"
+}
+
+fn text_of(pieces: [Piece]) -> Text { pieces.map(piece => piece.text).join("") }
 
 test "any text is refused or has a spelling that reads back" (pieces: List<Piece>) {
-  text = pieces
-    .map(piece => match piece {
-      :letter => "a"
-      :dot => "."
-      :slash => "/"
-    })
-    .join("")
+  text = text_of(pieces)
   expect (Name.parse(text) is none) == (text.starts_with("/") or text.split('/').has(".."))
   if Name.parse(text) is some(name) { expect Name.parse(Str(name)) == name }
+}
+
+test "each step up from any name drops just its last part" (pieces: List<Piece>) {
+  text = text_of(pieces)
+  var name = Name.parse(text) else return
+  var parts = text.split('/').filter(part => part != "" and part != ".")
+  while not parts.is_empty() {
+    expect Str(name) == parts.join("/") and parts.pop() == name.as_item_member()
+    name = name.parent()
+  }
+
+  expect name == top
 }

@@ -33,4 +33,5 @@ test "a failed test still watches what it observed" {
 
 test "two tests can't share a name" {
   expect plan(["a", "b", "a"], Map(), Snapshot(), Snapshot()) fails DuplicateTest { name: "a" }
+  expect "{DuplicateTest { name: "a" }}" == `two tests are named "a"`
 }

@@ -61,3 +61,50 @@ test "a name that was both read and missed never matches" {
   run.record.read("a", "1")
   expect why(run, each("", "a=1")).size == 1
 }
+
+test "a run that failed or didn't finish gets every other reason too" {
+  var run = passed(record => {
+    for item in ["a", "b", "c", "d"] { record.read(item, "1") }
+    record.listed("g", ["w", "x"])
+    record.listed("h", [])
+    for name in ["m", "n"] { record.missed(name) }
+    for cause in ["used the clock", "used the network"] { record.mark_incomplete(cause) }
+  })
+
+  run.verdict = each(:failed, :unfinished)
+  expect why(run, "a=2 b=2 g/y=1 g/z=1 m=1 n/")[1..] == [
+    "its record is incomplete: used the clock",
+    "its record is incomplete: used the network",
+    "a has changed",
+    "b has changed",
+    "c is gone",
+    "d is gone",
+    "y was added to g",
+    "z was added to g",
+    "w was removed from g",
+    "x was removed from g",
+    "the group h is gone",
+    "m now exists",
+    "n now exists",
+  ]
+}
+
+test "a new item shadows each item that was used in its place, and is still there" {
+  run = passed(record => {
+    for found in ["a", "b", "c"] { record.searched(["x"], found, "1") }
+  })
+
+  expect why(run, "x=1 a=1 c=1") == ["b is gone", "x now shadows a", "x now shadows c"]
+}
+
+test "a gap says what went wrong" {
+  run = passed(record => {
+    for fingerprint in ["1", "2"] { record.read("a", fingerprint) }
+    record.missed("../b")
+  })
+
+  expect why(run, "a=2") == [
+    "its record is incomplete: a changed while the test ran",
+    `its record is incomplete: "../b" isn't a relative path without ".."`,
+  ]
+}

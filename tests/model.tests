@@ -63,7 +63,11 @@ fn World.answer(self, query: Query) -> Answer {
 }
 
 // What the model remembers of a test's last run.
-type Memory { is_sound_pass: Bool, world: World, queries: List<Query> }
+type Memory { verdict: Verdict, is_traced: Bool, world: World, queries: List<Query> }
+
+fn Memory.is_sound_pass(self) -> Bool {
+  @verdict == :passed and @is_traced and not @queries.is_empty()
+}
 
 // A test opens each of its targets, and reads or lists whatever is there.
 fn run_test(world: World, targets: [Target], verdict: Verdict, is_traced: Bool) -> (Run, Memory) {
@@ -85,12 +89,59 @@ fn run_test(world: World, targets: [Target], verdict: Verdict, is_traced: Bool) 
 
   for path in tried { record.missed(path) }
   if not is_traced { record.mark_incomplete("not traced") }
-  is_sound_pass = verdict == :passed and is_traced and not targets.is_empty()
-  (Run { verdict, record }, Memory { is_sound_pass, world, queries })
+  (Run { verdict, record }, Memory { verdict, is_traced, world, queries })
 }
 
 fn Memory.can_tell_apart(self, one: World, other: World) -> Bool {
   @queries.any(query => one.answer(query) != other.answer(query))
+}
+
+// Every reason to run the test again, in the words that a user would see.
+fn Memory.reasons(self, now: World) -> List<Text> {
+  var reasons = Set<Text>()
+  if @verdict == :failed { reasons.add("it failed last time") }
+  if @verdict == :unfinished { reasons.add("it didn't finish last time") }
+  if not @is_traced { reasons.add("its record is incomplete: not traced") }
+  if @queries.is_empty() { reasons.add("its record is empty") }
+  for query in @queries {
+    if @world.answer(query) != now.answer(query) { reasons.extend(@differences(query, now)) }
+  }
+
+  reasons.keys().sorted()
+}
+
+// Says how the answer to a query has changed, given that it has.
+fn Memory.differences(self, query: Query, now: World) -> List<Text> {
+  match query {
+    :file(path) => [if now.files.has(path) { "{path} has changed" } else { "{path} is gone" }]
+    :folder(path) => {
+      seen = @world.list(path) else panic("it was listed")
+      current = now.list(path) else return ["the group {path} is gone"]
+      added = current.filter(member => not seen.has(member))
+      removed = seen.filter(member => not current.has(member))
+      added.map(member => "{member} was added to {path}")
+        + removed.map(member => "{member} was removed from {path}")
+    }
+    :anything(path) => {
+      hidden = @used_in_place_of(path).filter(file => now.files.has(file))
+      if hidden.is_empty() { return ["{path} now exists"] }
+      hidden.map(file => "{path} now shadows {file}")
+    }
+  }
+}
+
+// The next file that the test opened, after each time that it didn't find this path.
+fn Memory.used_in_place_of(self, path: Str) -> List<Text> {
+  var used = List<Text>(), is_searching = false
+  for query in @queries {
+    if query == :anything(path) { is_searching = true }
+    if is_searching and query is :file(file) {
+      used.push(file)
+      is_searching = false
+    }
+  }
+
+  used
 }
 
 // A change is watched if making it alone would alter the answer to some test's query.
@@ -127,7 +178,7 @@ type Step =
   | make_folder(Place)
   | delete_folder(Place)
   | pass(Test, List<Target>)
-  | run_once(Test, Target, Verdict, is_traced: Bool)
+  | run_once(Test, List<Target>, Verdict, is_traced: Bool)
   | move_baseline
 
 test "a plan matches what running the tests again would show" (steps: List<Step>) {
@@ -144,8 +195,8 @@ test "a plan matches what running the tests again would show" (steps: List<Step>
         runs[which.name] = run
         memories[which.name] = memory
       }
-      :run_once(which, target, verdict, is_traced) => {
-        (run, memory) = run_test(world, [target], verdict, is_traced)
+      :run_once(which, targets, verdict, is_traced) => {
+        (run, memory) = run_test(world, targets, verdict, is_traced)
         runs[which.name] = run
         memories[which.name] = memory
       }
@@ -161,11 +212,19 @@ fn expect_plan(runs: Map<Text, Run>, memories: Map<Text, Memory>, before: World,
   plan = rerun.plan(tests, runs, before.snapshot(), now.snapshot())
   standing = tests.filter(name => {
     memory = memories.get(name) else return false
-    memory.is_sound_pass and not memory.can_tell_apart(memory.world, now)
+    memory.is_sound_pass() and not memory.can_tell_apart(memory.world, now)
   })
 
   expect plan.skipped == standing
   expect plan.reruns.keys() == tests.filter(name => not standing.has(name))
+  for name, reasons in plan.reruns {
+    expected: List<Text> = match memories.get(name) {
+      none => ["it has never been run"]
+      some(memory) => memory.reasons(now)
+    }
+
+    expect reasons.map(reason => "{reason}").sorted() == expected
+  }
 
   unwatched = plan.unwatched.map((item, change) => "{item} {change.name}")
   expect unwatched.sorted() == unwatched_in_model(memories.values(), before, now)
@@ -191,5 +250,21 @@ test "every lookup is judged rightly between every two sets of files" {
       memories: Map<Text, Memory> = Map.of_pairs([("first", memory)])
       for now in worlds { expect_plan(runs, memories, before, now) }
     }
+  }
+}
+
+// Random steps seldom change several things that one test saw. This test looks for "ab" twice, so
+// that it may use two different files in its place.
+test "a test that looks everywhere gets all of its reasons, however its run ended" {
+  set_time_limit(120s)
+  (verdict, is_traced) =
+    each((Verdict.passed, false), (Verdict.failed, true), (Verdict.unfinished, true))
+  targets: List<Target> = [:top, :ab, :a_b, :ab, :a_b_c, :a, :d, :d_e]
+  worlds = List.filled_by(1 << Place.all.size, world_of)
+  for before in worlds {
+    (run, memory) = run_test(before, targets, verdict, is_traced)
+    runs: Map<Text, Run> = Map.of_pairs([("first", run)])
+    memories: Map<Text, Memory> = Map.of_pairs([("first", memory)])
+    for now in worlds { expect_plan(runs, memories, before, now) }
   }
 }

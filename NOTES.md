@@ -19,7 +19,9 @@
 
 ## Other rules
 - Tests keep the order that they were given in, among both the reruns and the skipped.
-- A test gets every reason that applies, and not just the first.
+- A test gets every reason that applies, and not just the first. A missed name that now exists is
+  said to shadow each item that was used in its place and is still there, or if there's none, just
+  to exist.
 - A failed or incomplete run still watches what it recorded. A deleted test watches nothing, and nor
   does a new one until it has been run.
 - A listing watches members come and go, and not their contents. Empty groups that come or go aren't

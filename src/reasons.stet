@@ -84,12 +84,18 @@ pub spec fn is_true(reason: Reason, run: Run, now: Snapshot) -> Bool {
     :group_removed(group) => run.record.listings.has(group) and not now.groups.has(group)
     :member_added(group, member) => is_only_in(now.groups, run.record.listings, group, member)
     :member_removed(group, member) => is_only_in(run.record.listings, now.groups, group, member)
-    :appeared(name) => run.record.misses.has(name) and (now.items.has(name) or now.groups.has(name))
+    :appeared(name) => run.record.misses.get(name) is some(fallbacks)
+      and are_all_gone(fallbacks, now)
+      and (now.items.has(name) or now.groups.has(name))
     :shadows(name, hidden) => run.record.misses.get(name) is some(fallbacks)
       and fallbacks.has(hidden)
       and now.items.has(hidden)
       and (now.items.has(name) or now.groups.has(name))
   }
+}
+
+spec fn are_all_gone(items: Set<Name>, now: Snapshot) -> Bool {
+  every item in items { not now.items.has(item) }
 }
 
 spec fn is_only_in(
@@ -108,12 +114,41 @@ spec fn is_only_in(
 pub fn reasons_to_rerun(run: Run, now: Snapshot) -> List<Reason> {
   claim result.is_empty() == still_stands(run, now)
   claim every reason in result { is_true(reason, run, now) }
+  claim every reason: Reason { has_if_true(result, reason, run, now) } by {
+    prove every gap: Gap { has_if_true(result, :incomplete(gap), run, now) }
+    prove every item: Name { has_if_true(result, :changed(item), run, now) }
+    prove every item: Name { has_if_true(result, :removed(item), run, now) }
+    prove every group: Name { has_if_true(result, :group_removed(group), run, now) }
+    prove every name: Name { has_if_true(result, :appeared(name), run, now) }
+    prove every name: Name {
+      every item: Name { has_if_true(result, :shadows(name, item), run, now) }
+    }
+
+    prove every group: Name {
+      every member: Text { has_if_true(result, :member_added(group, member), run, now) }
+    }
+
+    prove every group: Name {
+      every member: Text {
+        has_if_true(result, :member_removed(group, member), run, now)
+      }
+    }
+  }
 
   run_reasons(run) + read_reasons(run, now) + listing_reasons(run, now) + miss_reasons(run, now)
 }
 
+pub spec fn has_if_true(reasons: [Reason], reason: Reason, run: Run, now: Snapshot) -> Bool {
+  reasons.has(reason) or not is_true(reason, run, now)
+}
+
 // The reasons that hold whether or not anything has changed.
 fn run_reasons(run: Run) -> List<Reason> {
+  claim result.has(:failed) == (run.verdict == :failed)
+  claim result.has(:unfinished) == (run.verdict == :unfinished)
+  claim result.has(:empty_record) == run.record.is_empty()
+  claim every gap in run.record.gaps { result.has(:incomplete(gap)) }
+
   var reasons: List<Reason> = match run.verdict {
     :passed => []
     :failed => [:failed]
@@ -130,6 +165,9 @@ fn run_reasons(run: Run) -> List<Reason> {
 fn read_reasons(run: Run, now: Snapshot) -> List<Reason> {
   claim result.is_empty() == reads_match(run.record, now)
   claim every reason in result { is_true(reason, run, now) }
+  claim every item, _ in run.record.reads {
+    has_if_true(result, :changed(item), run, now) and has_if_true(result, :removed(item), run, now)
+  }
 
   var reasons = List<Reason>()
   for item, seen in run.record.reads {
@@ -145,6 +183,12 @@ fn read_reasons(run: Run, now: Snapshot) -> List<Reason> {
 fn listing_reasons(run: Run, now: Snapshot) -> List<Reason> {
   claim result.is_empty() == listings_match(run.record, now)
   claim every reason in result { is_true(reason, run, now) }
+  claim every group, _ in run.record.listings {
+    has_if_true(result, :group_removed(group), run, now) and every member: Text {
+      has_if_true(result, :member_added(group, member), run, now)
+        and has_if_true(result, :member_removed(group, member), run, now)
+    }
+  }
 
   var reasons = List<Reason>()
   for group, seen in run.record.listings {
@@ -168,6 +212,11 @@ fn member_reasons(group: Name, seen: Set<Text>, current: Set<Text>) -> List<Reas
     }
   }
 
+  claim every member in current { seen.has(member) or result.has(:member_added(group, member)) }
+  claim every member in seen {
+    current.has(member) or result.has(:member_removed(group, member))
+  }
+
   var reasons = List<Reason>()
   for member in current {
     if not seen.has(member) { reasons.push(:member_added(group, member)) }
@@ -183,6 +232,10 @@ fn member_reasons(group: Name, seen: Set<Text>, current: Set<Text>) -> List<Reas
 fn miss_reasons(run: Run, now: Snapshot) -> List<Reason> {
   claim result.is_empty() == misses_match(run.record, now)
   claim every reason in result { is_true(reason, run, now) }
+  claim every name, fallbacks in run.record.misses {
+    has_if_true(result, :appeared(name), run, now)
+      and every item in fallbacks { has_if_true(result, :shadows(name, item), run, now) }
+  }
 
   var reasons = List<Reason>()
   for name, fallbacks in run.record.misses {
@@ -196,11 +249,16 @@ fn miss_reasons(run: Run, now: Snapshot) -> List<Reason> {
 fn appearance_reasons(name: Name, fallbacks: Set<Name>, now: Snapshot) -> List<Reason> {
   claim not result.is_empty()
   claim every reason in result {
-    reason == :appeared(name)
+    (reason == :appeared(name) and are_all_gone(fallbacks, now))
       or (reason is :shadows(found, hidden)
         and found == name
         and fallbacks.has(hidden)
         and now.items.has(hidden))
+  }
+
+  claim if are_all_gone(fallbacks, now) { result.has(:appeared(name)) }
+  claim every item in fallbacks {
+    if now.items.has(item) { result.has(:shadows(name, item)) }
   }
 
   var reasons = List<Reason>()

@@ -53,6 +53,24 @@ pub spec fn Name.distance_to_top(self) -> Int {
   if self == top { 0 } else { Str(self).size + 1 }
 }
 
+// Whether this name is in the group, directly or further down.
+pub spec fn Name.is_inside(self, group: Name) -> Bool {
+  opaque
+  self != top and (group == top or Str(self).starts_with(Str(group) + "/"))
+}
+
+// Going up through a name's parents visits exactly the groups that it's inside.
+pub proof fn inside_parent(name: Name, group: Name) {
+  about name.is_inside(group), name.parent()
+  claim name.is_inside(group)
+    == (name != top and (name.parent() == group or name.parent().is_inside(group)))
+}
+
+pub proof fn inside_inside(name: Name, inner: Name, outer: Name) {
+  about name.is_inside(inner), inner.is_inside(outer)
+  claim if name.is_inside(inner) and inner.is_inside(outer) { name.is_inside(outer) }
+}
+
 // What a listing of the parent shows for an item of this name.
 pub fn Name.as_item_member(self) -> Text {
   claim not result.has('/') and Str(self).ends_with(result)
@@ -64,3 +82,12 @@ pub fn Name.as_item_member(self) -> Text {
 // What it shows for a group. The slash lets a test that walked a tree notice when an item is
 // replaced by a group, which it would have gone into.
 pub fn Name.as_group_member(self) -> Text { "{@as_item_member()}/" }
+
+// No two things look alike in a listing.
+pub proof fn members_differ(one: Name, other: Name) {
+  claim one.as_item_member() != other.as_group_member()
+  claim if one.parent() == other.parent() and one != other {
+    one.as_item_member() != other.as_item_member()
+      and one.as_group_member() != other.as_group_member()
+  }
+}

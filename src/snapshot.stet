@@ -1,5 +1,7 @@
 // What exists at one moment: every item with its fingerprint, and the groups that hold them.
 
+part proofs/snapshot
+
 import json { Json }
 import ./names { Name, top }
 
@@ -11,11 +13,16 @@ pub type Snapshot {
   // Each group's direct members. Those that are groups themselves end with a slash.
   pub readonly groups: Map<Name, Set<Text>>,
 }
-  claim @groups.has(top)
+  claim @groups.has(top) and not @items.has(top)
 
   // A listing leaves nothing out.
   claim every item, _ in @items { is_member(@groups, item.parent(), item.as_item_member()) }
   claim lists_every_group(@groups)
+
+  // And it has nothing extra.
+  claim lists_only_what_exists(@items, @groups)
+
+  claim every pub method { loses_nothing(old self, self) }
 
 pub type SnapshotError = bad_name(Text) | two_fingerprints(Name)
 
@@ -29,6 +36,8 @@ pub SnapshotError is Shown {
 }
 
 pub fn Snapshot.new() -> Snapshot {
+  claim result.items.is_empty() and result.groups.size == 1
+
   Snapshot { items: Map(), groups: Map.of_pairs([(top, Set<Text>())]) }
 }
 
@@ -49,21 +58,55 @@ pub fn Snapshot.add(edit self, name: Str, fingerprint: Str) fails SnapshotError 
     }
   }
 
+  claim if succeeds and Name.parse(name) is some(item) {
+    every group: Name {
+      @groups.has(group) == ((old @groups).has(group) or item.is_inside(group))
+    }
+  }
+
   item = Name.parse(name) else fail :bad_name(name)
   if item == top { fail :bad_name(name) }
   if @items.get(item) is some(known) and known != fingerprint { fail :two_fingerprints(item) }
 
   @items[item] = fingerprint
   add_member(edit @groups, item.parent(), item.as_item_member())
+  proof still_lists_only_what_exists(
+    old @items,
+    old @groups,
+    @items,
+    @groups,
+    item.parent(),
+    item.as_item_member(),
+  )
+  proof has_groups_of(self, item)
 }
 
 // Adds a group. Only an empty one needs this, since `add` creates the others.
 pub fn Snapshot.add_group(edit self, name: Str) fails SnapshotError {
+  claim succeeds == (Name.parse(name) is not none)
+  claim if fails { identical(self, old self) }
+  claim identical(@items, old @items)
+  claim if Name.parse(name) is some(added) {
+    every group: Name {
+      @groups.has(group) == ((old @groups).has(group) or group == added or added.is_inside(group))
+    }
+  }
+
   group = Name.parse(name) else fail :bad_name(name)
+  proof has_groups_of(self, group)
   if @groups.has(group) { return }
 
   @groups[group] = Set()
   add_member(edit @groups, group.parent(), group.as_group_member())
+  proof still_lists_only_what_exists(
+    @items,
+    old @groups,
+    @items,
+    @groups,
+    group.parent(),
+    group.as_group_member(),
+  )
+  proof has_groups_of(self, group)
 }
 
 // Whether a lookup of this name would find something. A group counts, as a folder can shadow a
@@ -104,12 +147,27 @@ fn add_member(edit groups: Map<Name, Set<Text>>, parent: Name, take first_member
   claim is_member(groups, parent, old first_member)
   claim if lacks_only(old groups, parent, old first_member) { lists_every_group(groups) }
   claim only_grew(old groups, groups)
+  claim adds_only(old groups, groups, parent, old first_member)
+  claim every name: Name {
+    if groups.has(name) {
+      (old groups).has(name) or name == parent or parent.is_inside(name)
+    }
+  }
 
   var group = copy parent, member = first_member
   while not groups.has(group) {
     decreases group.distance_to_top()
     invariant groups.has(top)
     invariant only_grew(old groups, groups)
+    invariant adds_only(old groups, groups, parent, old first_member)
+    invariant (group == parent and member == old first_member) or is_group(groups, group, member)
+    invariant group == parent or parent.is_inside(group)
+    invariant every name: Name {
+      if groups.has(name) {
+        (old groups).has(name) or name == parent or parent.is_inside(name)
+      }
+    }
+
     invariant (group == parent and member == old first_member)
       or is_member(groups, parent, old first_member)
     invariant if lacks_only(old groups, parent, old first_member) {
@@ -126,6 +184,45 @@ fn add_member(edit groups: Map<Name, Set<Text>>, parent: Name, take first_member
 
 spec fn is_member(groups: Map<Name, Set<Text>>, group: Name, member: Text) -> Bool {
   groups.get(group) is some(members) and members.has(member)
+}
+
+spec fn lists_only_what_exists(
+  items: Map<Name, Fingerprint>,
+  groups: Map<Name, Set<Text>>,
+) -> Bool {
+  opaque
+  every group, members in groups {
+    every member in members {
+      is_item(items, group, member) or is_group(groups, group, member)
+    }
+  }
+}
+
+// Whether a member of a listing stands for one of these items.
+spec fn is_item(items: Map<Name, Fingerprint>, group: Name, member: Text) -> Bool {
+  any item, _ in items { item.parent() == group and item.as_item_member() == member }
+}
+
+spec fn is_group(groups: Map<Name, Set<Text>>, parent: Name, member: Text) -> Bool {
+  any group, _ in groups {
+    group != top and group.parent() == parent and group.as_group_member() == member
+  }
+}
+
+// Apart from one, each new member stands for a group.
+spec fn adds_only(
+  earlier: Map<Name, Set<Text>>,
+  later: Map<Name, Set<Text>>,
+  parent: Name,
+  added: Text,
+) -> Bool {
+  every group, members in later {
+    every member in members {
+      is_member(earlier, group, member)
+        or (group == parent and member == added)
+        or is_group(later, group, member)
+    }
+  }
 }
 
 spec fn lists_every_group(groups: Map<Name, Set<Text>>) -> Bool {
@@ -147,4 +244,9 @@ spec fn only_grew(earlier: Map<Name, Set<Text>>, later: Map<Name, Set<Text>>) ->
   every group, members in earlier {
     later.has(group) and every member in members { is_member(later, group, member) }
   }
+}
+
+pub spec fn loses_nothing(earlier: Snapshot, later: Snapshot) -> Bool {
+  (every item, fingerprint in earlier.items { later.items.get(item) == fingerprint })
+    and every group, _ in earlier.groups { later.groups.has(group) }
 }

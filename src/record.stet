@@ -41,12 +41,20 @@ pub Gap is Shown {
 }
 
 pub fn Record.new() -> Record {
+  claim result.is_empty() and not result.has_gap()
+
   Record { reads: Map(), listings: Map(), misses: Map(), gaps: Set() }
 }
 
 // Records that the test read an item, or only checked that it was there.
 pub fn Record.read(edit self, name: Str, fingerprint: Str) {
   claim if Name.parse(name) is some(item) { @reads.get(item) == fingerprint } else { @has_gap() }
+  claim @has_gap() == ((old self).has_gap() or not (old self).can_read(name, fingerprint))
+  claim every item: Name {
+    Name.parse(name) == item or @reads.get(item) == (old @reads).get(item)
+  }
+
+  claim identical(@listings, old @listings) and identical(@misses, old @misses)
 
   item = checked_name(name, edit @gaps) else return
   if @reads.get(item) is some(earlier) and earlier != fingerprint {
@@ -64,6 +72,13 @@ pub fn Record.listed(edit self, name: Str, members: [Text]) {
     @has_gap()
   }
 
+  claim @has_gap() == ((old self).has_gap() or not (old self).can_list(name, members))
+  claim every group: Name {
+    Name.parse(name) == group or @listings.get(group) == (old @listings).get(group)
+  }
+
+  claim identical(@reads, old @reads) and identical(@misses, old @misses)
+
   group = checked_name(name, edit @gaps) else return
   seen = Set.of(members)
   if @listings.get(group) is some(earlier) and earlier != seen {
@@ -76,6 +91,18 @@ pub fn Record.listed(edit self, name: Str, members: [Text]) {
 // Records that the test looked for an item or a group, and found nothing.
 pub fn Record.missed(edit self, name: Str) {
   claim if Name.parse(name) is some(missing) { @misses.has(missing) } else { @has_gap() }
+  claim @has_gap() == ((old self).has_gap() or Name.parse(name) is none)
+  claim every other: Name {
+    Name.parse(name) == other or @misses.has(other) == (old @misses).has(other)
+  }
+
+  claim every missing: Name {
+    every item: Name {
+      @used_instead(missing, item) == (old self).used_instead(missing, item)
+    }
+  }
+
+  claim identical(@reads, old @reads) and identical(@listings, old @listings)
 
   missing = checked_name(name, edit @gaps) else return
   if not @misses.has(missing) { @misses[missing] = Set() }
@@ -89,6 +116,28 @@ pub fn Record.searched(edit self, tried: [Text], found: Str, fingerprint: Str) {
     if Name.parse(name) is some(missing) { @misses.has(missing) } else { @has_gap() }
   }
 
+  claim @has_gap()
+    == ((old self).has_gap()
+      or not (old self).can_read(found, fingerprint)
+      or any name in tried { Name.parse(name) is none })
+  claim every item: Name {
+    Name.parse(found) == item or @reads.get(item) == (old @reads).get(item)
+  }
+
+  claim every other: Name {
+    is_among(other, tried) or @misses.has(other) == (old @misses).has(other)
+  }
+
+  claim every missing: Name {
+    every item: Name {
+      @used_instead(missing, item)
+        == ((old self).used_instead(missing, item)
+          or (is_among(missing, tried) and Name.parse(found) == item))
+    }
+  }
+
+  claim identical(@listings, old @listings)
+
   @read(found, fingerprint)
   fallback = Name.parse(found)
   for name in tried {
@@ -100,7 +149,8 @@ pub fn Record.searched(edit self, tried: [Text], found: Str, fingerprint: Str) {
 
 // Records that the test depends on something that wasn't traced, such as the network or the clock.
 pub fn Record.mark_incomplete(edit self, why: Str) {
-  claim @has_gap()
+  claim @has_gap() and @gaps.has(:reported(why))
+  claim identical(self, Record { ..old self, gaps: @gaps })
 
   @gaps.add(:reported(why))
 }
@@ -110,6 +160,25 @@ pub fn Record.is_empty(self) -> Bool {
 }
 
 pub spec fn Record.has_gap(self) -> Bool { @gaps.size > 0 }
+
+// Whether a search missed one name, and then read the other.
+pub spec fn Record.used_instead(self, missing: Name, item: Name) -> Bool {
+  @misses.get(missing) is some(fallbacks) and fallbacks.has(item)
+}
+
+// Whether the name is good, and the record has no other view of it.
+spec fn Record.can_read(self, name: Str, fingerprint: Str) -> Bool {
+  Name.parse(name) is some(item) and (not @reads.has(item) or @reads.get(item) == fingerprint)
+}
+
+spec fn Record.can_list(self, name: Str, members: [Text]) -> Bool {
+  Name.parse(name) is some(group)
+    and (not @listings.has(group) or @listings.get(group) == Set.of(members))
+}
+
+spec fn is_among(name: Name, spellings: [Text]) -> Bool {
+  any text in spellings { Name.parse(text) == name }
+}
 
 // An observation is only ever replaced in a record that has a gap, and a gap is never closed.
 spec fn forgets_nothing(earlier: Record, later: Record) -> Bool {

@@ -1,6 +1,8 @@
 // Laws about several calls. This file is only here for its proofs, so users can't import it.
 
+import json
 import ./rerun { Record, Run, Snapshot }
+import ./src/snapshot { SavedSnapshot, restores }
 
 // Creating an item that a test once looked for in vain always selects that test, whatever else it
 // observed and whatever else exists.
@@ -40,4 +42,21 @@ fn is_selected(record: Record, before: Snapshot, now: Snapshot) -> Bool {
   var runs = Map<Text, Run>()
   runs["test"] = Run { verdict: :passed, record }
   rerun.plan(["test"], runs, before, now).reruns.has("test")
+}
+
+// A run that's saved reads back the same, alone or with the rest of its suite.
+pub proof fn runs_read_back(run: Run, runs: Map<Text, Run>) {
+  claim json.try_decode<Run>(json.encode(run)) == run
+  claim json.try_decode<Map<Text, Run>>(json.encode(runs)) == runs
+}
+
+// So does a snapshot. These are the steps of `json.encode` and `json.decode`, whose own claims
+// don't cover a Snapshot, because its groups may come back in another order.
+pub fn saved_and_read(original: Snapshot) -> Snapshot? {
+  claim result == original
+
+  saved = try json.try_decode<SavedSnapshot>(json.encode(original.stand_in()))
+  restored = try Snapshot.from_stand_in(copy saved)
+  proof restores(original, saved, restored)
+  restored
 }

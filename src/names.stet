@@ -25,6 +25,11 @@ fn is_edge(text: Str, at: Int) -> Bool { text.get(at) is none | some('/') }
 // Reads a name, dropping any "." parts and extra slashes. Returns none for an absolute path or one
 // with "..", since only the caller can tell which other name it stands for.
 pub fn Name.parse(text: Str) -> Name? {
+  // A name that's written out reads back.
+  claim every name: Name {
+    if text == Str(name) { result == name }
+  }
+
   if Name.of(text) is some(name) { return name }
   if text.starts_with("/") { return none }
 
@@ -84,10 +89,16 @@ pub fn Name.as_item_member(self) -> Text {
 pub fn Name.as_group_member(self) -> Text { "{@as_item_member()}/" }
 
 // No two things look alike in a listing.
-pub proof fn members_differ(one: Name, other: Name) {
-  claim one.as_item_member() != other.as_group_member()
-  claim if one.parent() == other.parent() and one != other {
-    one.as_item_member() != other.as_item_member()
-      and one.as_group_member() != other.as_group_member()
+pub proof fn members_differ(name: Name) {
+  claim every other: Name {
+    name.as_item_member() != other.as_group_member()
+      and name.as_group_member() != other.as_item_member()
+  }
+
+  claim every other: Name {
+    if other != name and other.parent() == name.parent() {
+      other.as_item_member() != name.as_item_member()
+        and other.as_group_member() != name.as_group_member()
+    }
   }
 }

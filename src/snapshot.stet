@@ -3,7 +3,7 @@
 part proofs/snapshot
 
 import json { Json }
-import ./names { Name, top }
+import ./names { Name, members_differ, top }
 
 // Any text that changes whenever the item does, such as a hash of its contents.
 pub type Fingerprint = Text
@@ -118,6 +118,8 @@ pub data SavedSnapshot is Json { items: Map<Name, Fingerprint>, empty_groups: Li
 
 pub Snapshot is StandIn {
   fn stand_in(self) -> SavedSnapshot {
+    claim is_saved_form(result, self)
+
     empty_groups =
       @groups.filter_map((name, members) => if members.is_empty() { name } else { none })
     SavedSnapshot { items: @items, empty_groups }
@@ -126,17 +128,53 @@ pub Snapshot is StandIn {
   rejection = "can't have an item named \".\""
 
   fn from_stand_in(take saved: SavedSnapshot) -> Snapshot? {
+    claim (result is none) == (old saved).items.has(top)
+    claim if result is some(restored) { is_restored(restored, old saved) }
+
     var snapshot = Snapshot()
     for item, fingerprint in saved.items {
+      invariant every name: Name {
+        snapshot.items.get(name) == if _rest.has(name) { none } else { saved.items.get(name) }
+      }
+
+      invariant every group: Name {
+        snapshot.groups.has(group) == is_needed(group, snapshot.items, [])
+      }
+
       snapshot.add(Str(item), fingerprint) catch _ { return none }
     }
 
-    for group in saved.empty_groups {
+    for at, group in saved.empty_groups {
+      invariant every name: Name { snapshot.items.get(name) == saved.items.get(name) }
+      invariant every name: Name {
+        snapshot.groups.has(name) == is_needed(name, saved.items, saved.empty_groups[..at])
+      }
+
       snapshot.add_group(Str(group)) catch _ { return none }
     }
 
     snapshot
   }
+}
+
+pub spec fn is_saved_form(saved: SavedSnapshot, snapshot: Snapshot) -> Bool {
+  (every item: Name { saved.items.get(item) == snapshot.items.get(item) }) and every group: Name {
+    saved.empty_groups.has(group)
+      == (snapshot.groups.get(group) is some(members) and members.size == 0)
+  }
+}
+
+pub spec fn is_restored(snapshot: Snapshot, saved: SavedSnapshot) -> Bool {
+  (every item: Name { snapshot.items.get(item) == saved.items.get(item) }) and every group: Name {
+    snapshot.groups.has(group) == is_needed(group, saved.items, saved.empty_groups)
+  }
+}
+
+// Whether a group has to exist, given that these items and groups do.
+spec fn is_needed(group: Name, items: Map<Name, Fingerprint>, groups: [Name]) -> Bool {
+  group == top
+    or (any item, _ in items { item.is_inside(group) })
+    or any other in groups { other == group or other.is_inside(group) }
 }
 
 // Adds a member to a group. If the group is new, it's added to its own parent, and so on upward.

@@ -1,5 +1,5 @@
 import json
-import rerun { Run, Snapshot }
+import rerun { Record, Run, Snapshot, Verdict }
 import ../src/helpers { passed, snapshot_of }
 
 const saved_run = `{"verdict":"passed","record":{"reads":{"b":"1"},"listings":{"g":["x","y/"]},"misses":{"a":["b"]},"gaps":[{"reported":"no trace"}]}}`
@@ -13,6 +13,58 @@ test "a run is saved in a stable form, and reads back the same" {
 
   expect json.encode(run) == saved_run
   expect json.decode<Run>(saved_run) == run
+}
+
+test "every verdict and gap is saved in a stable form" {
+  (verdict, word) = each((Verdict.failed, "failed"), (Verdict.unfinished, "unfinished"))
+  var run = passed(record => {
+    record.missed("/a")
+    for fingerprint in ["1", "2"] { record.read("b", fingerprint) }
+  })
+
+  run.verdict = verdict
+  expect json.encode(run).starts_with("\{\"verdict\":\"{word}\",")
+  expect json.encode(run).contains(`"gaps":[{"bad_name":"/a"},{"changed_during_run":"b"}]`)
+}
+
+// A few names that overlap or need escaping, and any other text.
+type Spelling = short | nested | deep | awkward | outside | other(Text)
+
+fn Spelling.written(self) -> Text {
+  match self {
+    :short => "a"
+    :nested => "./a//b"
+    :deep => "a/b/c/d"
+    :awkward => "é \"\\\n/😀"
+    :outside => "../a"
+    :other(text) => text
+  }
+}
+
+type Call =
+  | read(Spelling, Text)
+  | listed(Spelling, List<Text>)
+  | missed(Spelling)
+  | searched(List<Spelling>, Spelling, Text)
+  | mark_incomplete(Text)
+
+test "any run reads back the same" (calls: List<Call>, verdict: Verdict) {
+  var record = Record()
+  for call in calls {
+    match call {
+      :read(name, fingerprint) => record.read(name.written(), fingerprint)
+      :listed(name, members) => record.listed(name.written(), members)
+      :missed(name) => record.missed(name.written())
+      :searched(tried, found, fingerprint) =>
+        record.searched(tried.map(name => name.written()), found.written(), fingerprint)
+      :mark_incomplete(why) => record.mark_incomplete(why)
+    }
+  }
+
+  run = Run { verdict, record }
+  saved = json.encode(run)
+  expect json.decode<Run>(saved) == run
+  expect json.encode(json.decode<Run>(saved)) == saved
 }
 
 test "a saved run that has lost a field is refused" {
@@ -41,4 +93,33 @@ test "a snapshot reads back with all of its groups" {
 test "a snapshot is saved as its items and empty groups" {
   expect json.encode(snapshot_of("a/b=1 c/")) == `{"items":{"a/b":"1"},"empty_groups":["c"]}`
   expect json.try_decode<Snapshot>(`{"items":{".":"1"},"empty_groups":[]}`) is none
+}
+
+type Entry = item(Spelling, Text) | group(Spelling)
+
+// This also checks that json takes the steps that proved.stet's `saved_and_read` does.
+test "any snapshot reads back the same" (entries: List<Entry>) {
+  var snapshot = Snapshot()
+  for entry in entries {
+    // One that's refused changes nothing.
+    match entry {
+      :item(name, fingerprint) => snapshot.add(name.written(), fingerprint) catch _ {}
+      :group(name) => snapshot.add_group(name.written()) catch _ {}
+    }
+  }
+
+  expect json.encode(snapshot) == json.encode(snapshot.stand_in())
+  expect json.decode<Snapshot>(json.encode(snapshot)) == snapshot
+}
+
+test "a saved snapshot is refused if it has lost a field, or misspells a name" {
+  damaged = each(
+    `{"items":{"a":"1"}}`,
+    `{"empty_groups":[]}`,
+    `{"items":{"./a":"1"},"empty_groups":[]}`,
+    `{"items":{},"empty_groups":["a/"]}`,
+    `{"items":{"a":"1","a":"2"},"empty_groups":[]}`,
+  )
+
+  expect json.try_decode<Snapshot>(damaged) is none
 }

@@ -1,47 +1,95 @@
 // Laws about several calls. This file is only here for its proofs, so users can't import it.
 
 import json
-import ./rerun { Record, Run, Snapshot }
-import ./src/snapshot { SavedSnapshot, restores }
+import ./rerun { Name, Record, Run, Snapshot, Verdict }
+import ./src/reasons { equal_run_stands, still_stands }
+import ./src/record { forgets_nothing }
+import ./src/snapshot { SavedSnapshot, has_groups_of, loses_nothing, restores }
 
-// Creating an item that a test once looked for in vain always selects that test, whatever else it
-// observed and whatever else exists.
-pub fn miss_then_create(
-  take earlier: Record,
-  take others: Snapshot,
+// What a runner can do to a record.
+pub type RecordCall =
+  | read(name: Text, fingerprint: Text)
+  | listed(name: Text, members: List<Text>)
+  | missed(Text)
+  | searched(tried: List<Text>, found: Text, fingerprint: Text)
+  | mark_incomplete(Text)
+
+// And to a snapshot.
+pub type SnapshotCall = add(name: Text, fingerprint: Text) | add_group(Text) | save_and_read
+
+// A test among any others, which is about to be planned.
+pub data Suite {
+  test: Text,
+  verdict: Verdict,
+  tests: List<Text>,
+  other_runs: Map<Text, Run>,
   before: Snapshot,
-  name: Str,
-  fingerprint: Str,
+  // Whether the runs are saved and read back first.
+  is_saved: Bool,
+}
+
+// Creating an item that a test once looked for in vain always selects that test, however the name
+// was spelled, and whatever calls come before and after on either side. So does creating a group
+// of that name. The only failure is `plan`'s, for two tests with one name.
+pub fn miss_then_create(
+  name: Name,
+  take earlier: Record,
+  lookup: RecordCall,
+  later_calls: [RecordCall],
+  take others: Snapshot,
+  creation: SnapshotCall,
+  later_additions: [SnapshotCall],
+  suite: Suite,
 ) -> Bool {
+  proved require looks_in_vain(lookup, name) and creates(creation, name)
+  proved require suite.tests.has(suite.test)
   claim if succeeds { result }
 
   var record = earlier, now = others
-  record.missed(name)
-  now.add(name, fingerprint)
-  is_selected(record, before, now)
+  record_call(edit record, lookup)
+  record_calls(edit record, later_calls)
+  snapshot_call(edit now, creation)
+  snapshot_calls(edit now, later_additions)
+  is_selected(record, now, suite)
+}
+
+spec fn looks_in_vain(call: RecordCall, name: Name) -> Bool {
+  match call {
+    :missed(text) => Name.parse(text) == name
+    :searched(tried, _, _) => any text in tried { Name.parse(text) == name }
+    else => false
+  }
+}
+
+// Whether the call adds something of this name, or inside it.
+spec fn creates(call: SnapshotCall, name: Name) -> Bool {
+  match call {
+    :add(text, _) | :add_group(text) =>
+      Name.parse(text) is some(added) and (added == name or added.is_inside(name))
+    :save_and_read => false
+  }
 }
 
 // So does changing an item that it read.
 pub fn read_then_change(
   take earlier: Record,
+  later_calls: [RecordCall],
   take others: Snapshot,
-  before: Snapshot,
+  later_additions: [SnapshotCall],
   name: Str,
   seen: Str,
   current: Str,
+  suite: Suite,
 ) -> Bool {
+  proved require suite.tests.has(suite.test)
   claim if succeeds and seen != current { result }
 
   var record = earlier, now = others
   record.read(name, seen)
+  record_calls(edit record, later_calls)
   now.add(name, current)
-  is_selected(record, before, now)
-}
-
-fn is_selected(record: Record, before: Snapshot, now: Snapshot) -> Bool {
-  var runs = Map<Text, Run>()
-  runs["test"] = Run { verdict: :passed, record }
-  rerun.plan(["test"], runs, before, now).reruns.has("test")
+  snapshot_calls(edit now, later_additions)
+  is_selected(record, now, suite)
 }
 
 // A run that's saved reads back the same, alone or with the rest of its suite.
@@ -59,4 +107,70 @@ pub fn saved_and_read(original: Snapshot) -> Snapshot? {
   restored = try Snapshot.from_stand_in(copy saved)
   proof restores(original, saved, restored)
   restored
+}
+
+fn record_call(edit record: Record, call: RecordCall) {
+  claim forgets_nothing(old record, record)
+  claim every name: Name {
+    if looks_in_vain(call, name) { record.misses.has(name) }
+  }
+
+  match call {
+    :read(name, fingerprint) => record.read(name, fingerprint)
+    :listed(name, members) => record.listed(name, members)
+    :missed(name) => record.missed(name)
+    :searched(tried, found, fingerprint) => record.searched(tried, found, fingerprint)
+    :mark_incomplete(why) => record.mark_incomplete(why)
+  }
+}
+
+fn record_calls(edit record: Record, calls: [RecordCall]) {
+  claim forgets_nothing(old record, record)
+
+  for call in calls { record_call(edit record, call) }
+}
+
+// The runner carries on if a call is refused.
+fn snapshot_call(edit now: Snapshot, call: SnapshotCall) {
+  claim loses_nothing(old now, now)
+  claim every name: Name {
+    if creates(call, name) { now.has(name) }
+  }
+
+  match call {
+    :add(name, fingerprint) => {
+      now.add(name, fingerprint) catch _ {}
+      if Name.parse(name) is some(item) {
+        proof has_groups_of(now, item)
+      }
+    }
+    :add_group(name) => now.add_group(name) catch _ {}
+    :save_and_read => now = saved_and_read(now) else never
+  }
+}
+
+fn snapshot_calls(edit now: Snapshot, calls: [SnapshotCall]) {
+  claim loses_nothing(old now, now)
+
+  for call in calls { snapshot_call(edit now, call) }
+}
+
+fn is_selected(record: Record, now: Snapshot, suite: Suite) -> Bool {
+  proved require suite.tests.has(suite.test)
+  claim if succeeds {
+    result or still_stands(Run { verdict: suite.verdict, record }, now)
+  }
+
+  run = Run { verdict: suite.verdict, record }
+  var runs = copy suite.other_runs
+  runs[suite.test] = copy run
+  if suite.is_saved {
+    runs = json.try_decode<Map<Text, Run>>(json.encode(runs)) else return false
+  }
+
+  prove if still_stands(runs[suite.test], now) { still_stands(run, now) } by {
+    equal_run_stands(runs[suite.test], run, now)
+  }
+
+  rerun.plan(suite.tests, runs, suite.before, now).reruns.has(suite.test)
 }

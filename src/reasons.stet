@@ -69,6 +69,20 @@ spec fn misses_match(record: Record, now: Snapshot) -> Bool {
   every name, _ in record.misses { not now.items.has(name) and not now.groups.has(name) }
 }
 
+// This needs saying because equal runs may hold their observations in different orders.
+pub proof fn equal_run_stands(one: Run, other: Run, now: Snapshot) {
+  require one == other, still_stands(one, now)
+  claim still_stands(other, now)
+
+  prove every group, seen in other.record.listings {
+    now.groups.get(group) is some(current) and have_same_members(seen, current)
+  } by {
+    prove one.record.listings.has(group) and now.groups.has(group)
+    prove have_same_members(seen, one.record.listings[group])
+    prove have_same_members(one.record.listings[group], now.groups[group])
+  }
+}
+
 // What each reason says about a test's last run and the present.
 pub spec fn is_true(reason: Reason, run: Run, now: Snapshot) -> Bool {
   match reason {

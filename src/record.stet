@@ -181,7 +181,7 @@ spec fn is_among(name: Name, spellings: [Text]) -> Bool {
 }
 
 // An observation is only ever replaced in a record that has a gap, and a gap is never closed.
-spec fn forgets_nothing(earlier: Record, later: Record) -> Bool {
+pub spec fn forgets_nothing(earlier: Record, later: Record) -> Bool {
   (every name, _ in earlier.misses { later.misses.has(name) })
     and (later.has_gap()
       or (not earlier.has_gap()

@@ -122,7 +122,7 @@ pub Snapshot is StandIn {
 
     empty_groups =
       @groups.filter_map((name, members) => if members.is_empty() { name } else { none })
-    SavedSnapshot { items: @items, empty_groups }
+    SavedSnapshot { items: copy @items, empty_groups }
   }
 
   rejection = "can't have an item named \".\""

@@ -123,3 +123,19 @@ test "a saved snapshot is refused if it has lost a field, or misspells a name" {
 
   expect json.try_decode<Snapshot>(damaged) is none
 }
+
+test "a miss selects its test after further calls, and after everything is saved and read back" {
+  run = passed(record => {
+    record.searched(["./a//b"], "c", "1")
+    record.missed("a/b/")
+    record.read("d", "1")
+  })
+
+  runs = json.decode<Map<Text, Run>>(json.encode(Map.of_pairs([(Text("t"), run)])))
+  before = snapshot_of("c=1 d=1")
+  expect rerun.plan(["t"], runs, before, before).skipped == ["t"]
+
+  created = each("a/b=1", "a/b/", "a/b/c/d=1", "a/b/c/")
+  now = json.decode<Snapshot>(json.encode(snapshot_of("c=1 {created} d=1 e/")))
+  expect rerun.plan(["t"], runs, before, now).reruns["t"] == [:shadows("a/b", "c")]
+}

@@ -26,6 +26,8 @@
   does a new one until it has been run.
 - A listing watches members come and go, and not their contents. Empty groups that come or go aren't
   reported as unwatched changes.
+- If groups come or go along with an item, a test also watches that item if it listed or missed one
+  of them, or listed the group that holds them.
 - An empty group isn't the same as a missing one, and a name may be both an item and a group.
 - A group that takes a missed name selects the test, just as an item would.
 - Recording never fails. A bad name, or two different views of one item or group, makes the record

@@ -64,20 +64,19 @@ pub fn plan(tests: [Text], runs: Map<Text, Run>, before: Snapshot, now: Snapshot
     every name, why in result.reruns { tests.has(name) and is_justified(why, runs.get(name), now) }
   }
 
-  // What's reported has changed, and no test watches it directly.
+  // What's reported has changed, and no test watches it.
   claim if succeeds {
     every item, change in result.unwatched {
-      changes.change_of(item, before, now) == change and not is_watched(item, change, tests, runs)
+      changes.change_of(item, before, now) == change
+        and not is_watched(item, change, tests, runs, before, now)
     }
   }
 
-  // Every such item is reported. This leaves out one whose group came or went with it, which a test
-  // may notice further up.
+  // Every such item is reported.
   claim if succeeds {
     every item: Name {
-      if changes.change_of(item, before, now) is some(change)
-          and changes.has_lasting_group(item, before, now) {
-        result.unwatched.has(item) or is_watched(item, change, tests, runs)
+      if changes.change_of(item, before, now) is some(change) {
+        result.unwatched.has(item) or is_watched(item, change, tests, runs, before, now)
       }
     }
   }
@@ -94,7 +93,15 @@ pub fn plan(tests: [Text], runs: Map<Text, Run>, before: Snapshot, now: Snapshot
     if why.is_empty() { skipped.push(name) } else { reruns[name] = why }
   }
 
-  unwatched = changes.unwatched_changes(watched_by(tests, runs), before, now)
+  watched = watched_by(tests, runs)
+  prove every item: Name {
+    every change: Change {
+      watched.covers(item, change, before, now)
+        == is_watched(item, change, tests, runs, before, now)
+    }
+  }
+
+  unwatched = changes.unwatched_changes(watched, before, now)
   Plan { reruns, skipped, unwatched }
 }
 
@@ -106,20 +113,34 @@ spec fn is_justified(why: [Reason], last_run: Run?, now: Snapshot) -> Bool {
     and every reason: Reason { reasons.has_if_true(why, reason, run, now) }
 }
 
-spec fn is_watched(item: Name, change: Change, tests: [Text], runs: Map<Text, Run>) -> Bool {
+spec fn is_watched(
+  item: Name,
+  change: Change,
+  tests: [Text],
+  runs: Map<Text, Run>,
+  before: Snapshot,
+  now: Snapshot,
+) -> Bool {
   any name in tests {
-    runs.get(name) is some(run)
-      and (run.record.reads.has(item)
-        or run.record.misses.has(item)
-        or (change != :edited and run.record.listings.has(item.parent())))
+    runs.get(name) is some(run) and changes.watches(run.record, item, change, before, now)
   }
 }
 
 fn watched_by(tests: [Text], runs: Map<Text, Run>) -> changes.Watched {
   claim every item: Name {
-    every change: Change {
-      result.covers(item, change) == is_watched(item, change, tests, runs)
-    }
+    result.reads.has(item)
+      == (any name in tests { runs.get(name) is some(run) and run.record.reads.has(item) })
+  }
+
+  claim every item: Name {
+    result.listings.has(item) == (any name in tests {
+      runs.get(name) is some(run) and run.record.listings.has(item)
+    })
+  }
+
+  claim every item: Name {
+    result.misses.has(item)
+      == (any name in tests { runs.get(name) is some(run) and run.record.misses.has(item) })
   }
 
   var watched = changes.Watched()

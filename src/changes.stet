@@ -1,8 +1,8 @@
 // The items that differ between two snapshots, and whether any test watches them.
 
-import ./names { Name }
+import ./names { Name, top }
 import ./record { Record }
-import ./snapshot { Snapshot }
+import ./snapshot { Snapshot, has_groups_of }
 
 pub type Change = created | edited | removed
 
@@ -47,14 +47,44 @@ pub spec fn change_of(item: Name, before: Snapshot, now: Snapshot) -> Change? {
   }
 }
 
+// The rule for whether one run watches a change. A listing shows names, and not contents, so it
+// doesn't watch an edit.
+pub spec fn watches(
+  record: Record,
+  item: Name,
+  change: Change,
+  before: Snapshot,
+  now: Snapshot,
+) -> Bool {
+  record.reads.has(item)
+    or record.misses.has(item)
+    or (change == :created and watches_presence(record, item, without: before))
+    or (change == :removed and watches_presence(record, item, without: now))
+}
+
+// It listed the item's group, or would notice any of the groups that came or went with the item.
+spec fn watches_presence(record: Record, item: Name, without: Snapshot) -> Bool {
+  record.listings.has(item.parent()) or any group: Name {
+    is_lacked(group, item, without)
+      and (record.misses.has(group)
+        or record.listings.has(group)
+        or record.listings.has(group.parent()))
+  }
+}
+
+// Whether the item is inside this group, and the snapshot lacks it.
+spec fn is_lacked(group: Name, item: Name, without: Snapshot) -> Bool {
+  item.is_inside(group) and not without.groups.has(group)
+}
+
 pub fn unwatched_changes(watched: Watched, before: Snapshot, now: Snapshot) -> Map<Name, Change> {
   claim every item, change in result {
-    change_of(item, before, now) == change and not watched.covers(item, change)
+    change_of(item, before, now) == change and not watched.covers(item, change, before, now)
   }
 
   claim every item: Name {
-    if change_of(item, before, now) is some(change) and has_lasting_group(item, before, now) {
-      result.has(item) or watched.covers(item, change)
+    if change_of(item, before, now) is some(change) {
+      result.has(item) or watched.covers(item, change, before, now)
     }
   }
 
@@ -97,17 +127,30 @@ fn changes(before: Snapshot, now: Snapshot) -> Map<Name, Change> {
   found
 }
 
-pub spec fn has_lasting_group(item: Name, before: Snapshot, now: Snapshot) -> Bool {
-  before.groups.has(item.parent()) and now.groups.has(item.parent())
+// The same rule as `watches`, for all of the runs at once.
+pub spec fn Watched.covers(
+  self,
+  item: Name,
+  change: Change,
+  before: Snapshot,
+  now: Snapshot,
+) -> Bool {
+  opaque
+  @reads.has(item)
+    or @misses.has(item)
+    or (change == :created and @covers_presence(item, without: before))
+    or (change == :removed and @covers_presence(item, without: now))
 }
 
-pub spec fn Watched.covers(self, item: Name, change: Change) -> Bool {
-  @reads.has(item) or @misses.has(item) or (change != :edited and @listings.has(item.parent()))
+spec fn Watched.covers_presence(self, item: Name, without: Snapshot) -> Bool {
+  @listings.has(item.parent()) or any group: Name {
+    is_lacked(group, item, without)
+      and (@misses.has(group) or @listings.has(group) or @listings.has(group.parent()))
+  }
 }
 
 fn Watched.notices(self, item: Name, change: Change, before: Snapshot, now: Snapshot) -> Bool {
-  claim if @covers(item, change) { result }
-  claim if has_lasting_group(item, before, now) { result == @covers(item, change) }
+  claim result == @covers(item, change, before, now)
 
   if @reads.has(item) or @misses.has(item) { return true }
 
@@ -122,18 +165,25 @@ fn Watched.notices(self, item: Name, change: Change, before: Snapshot, now: Snap
 // that the snapshot also lacks came or went with the item, so a test that notices one counts too.
 fn Watched.notices_presence(self, item: Name, without: Snapshot) -> Bool {
   claim terminates
-  claim if @listings.has(item.parent()) { result }
-  claim if without.groups.has(item.parent()) { result == @listings.has(item.parent()) }
+  claim result == @covers_presence(item, without)
 
   var group = item.parent()
   while not without.groups.has(group) {
     decreases group.distance_to_top()
-    invariant group == item.parent()
-      or not (@listings.has(item.parent()) or without.groups.has(item.parent()))
+    invariant item.is_inside(group) or group == top
+    invariant if @listings.has(group) { @covers_presence(item, without) }
+    invariant if @covers_presence(item, without) {
+      @listings.has(group) or any outer: Name {
+        (outer == group or group.is_inside(outer))
+          and not without.groups.has(outer)
+          and (@misses.has(outer) or @listings.has(outer) or @listings.has(outer.parent()))
+      }
+    }
 
     if @listings.has(group) or @misses.has(group) { return true }
     group = group.parent()
   }
 
+  proof has_groups_of(without, group)
   @listings.has(group)
 }

@@ -31,3 +31,9 @@ test "a listing watches a deeper item only if a member comes or goes with it" {
 test "a missing group watches the items that create it" {
   expect unwatched("", "g/x/a=1 h/a=1", record => record.missed("g")) == ["h/a created"]
 }
+
+test "a listing of a group that came or went watches the items deep inside it" {
+  (before, now) = each(("", "g/x/a=1"), ("g/x/a=1", ""))
+  expect unwatched(before, now, record => record.listed("g", ["x/"])).is_empty()
+  expect unwatched(before, now, record => record.listed("g/other", [])).size == 1
+}

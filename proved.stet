@@ -2,6 +2,7 @@
 
 import json
 import ./rerun { Name, Record, Run, Snapshot, Verdict }
+import ./src/changes { change_of, watches, watching_tells_apart }
 import ./src/reasons { equal_run_stands, still_stands }
 import ./src/record { forgets_nothing }
 import ./src/snapshot { SavedSnapshot, has_groups_of, loses_nothing, restores }
@@ -90,6 +91,35 @@ pub fn read_then_change(
   now.add(name, current)
   snapshot_calls(edit now, later_additions)
   is_selected(record, now, suite)
+}
+
+// No change slips by in silence. If every test was skipped before an item changed, then afterward
+// the item is reported, or some test is rerun.
+pub fn change_is_noticed(
+  item: Name,
+  tests: [Text],
+  runs: Map<Text, Run>,
+  before: Snapshot,
+  now: Snapshot,
+) -> Bool {
+  claim if succeeds and before.items.get(item) != now.items.get(item) { result }
+
+  if not rerun.plan(tests, runs, before, before).reruns.is_empty() { return true }
+
+  plan = rerun.plan(tests, runs, before, now)
+  prove every name in tests {
+    if runs.get(name) is some(run)
+        and change_of(item, before, now) is some(change)
+        and watches(run.record, item, change, before, now) {
+      plan.reruns.has(name)
+    }
+  } by {
+    if runs.get(name) is some(run) and change_of(item, before, now) is some(change) {
+      watching_tells_apart(run, item, change, before, now)
+    }
+  }
+
+  plan.unwatched.has(item) or not plan.reruns.is_empty()
 }
 
 // A run that's saved reads back the same, alone or with the rest of its suite.

@@ -1,8 +1,9 @@
 // The items that differ between two snapshots, and whether any test watches them.
 
 import ./names { Name, top }
-import ./record { Record }
-import ./snapshot { Snapshot, has_groups_of }
+import ./reasons { still_stands }
+import ./record { Record, Run }
+import ./snapshot { Snapshot, has_groups_of, listing_shows }
 
 pub type Change = created | edited | removed
 
@@ -186,4 +187,38 @@ fn Watched.notices_presence(self, item: Name, without: Snapshot) -> Bool {
 
   proof has_groups_of(without, group)
   @listings.has(group)
+}
+
+// Watching is for real: a run that watches a change can't stand both before it and after.
+pub proof fn watching_tells_apart(
+  run: Run,
+  item: Name,
+  change: Change,
+  before: Snapshot,
+  now: Snapshot,
+) {
+  require change_of(item, before, now) == change, watches(run.record, item, change, before, now)
+  claim not (still_stands(run, before) and still_stands(run, now))
+
+  if change == :created { presence_tells_apart(run, item, now, without: before) }
+  if change == :removed { presence_tells_apart(run, item, before, without: now) }
+}
+
+proof fn presence_tells_apart(run: Run, item: Name, holder: Snapshot, without: Snapshot) {
+  require holder.items.has(item), not without.items.has(item)
+  claim not (watches_presence(run.record, item, without)
+    and still_stands(run, holder)
+    and still_stands(run, without))
+
+  listing_shows(holder, item)
+  listing_shows(without, item)
+  has_groups_of(holder, item)
+  prove every group: Name {
+    if is_lacked(group, item, without) and run.record.listings.has(group.parent()) {
+      not (still_stands(run, holder) and still_stands(run, without))
+    }
+  } by {
+    listing_shows(holder, group)
+    listing_shows(without, group)
+  }
 }

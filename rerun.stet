@@ -64,6 +64,15 @@ pub fn plan(tests: [Text], runs: Map<Text, Run>, before: Snapshot, now: Snapshot
     every name, why in result.reruns { tests.has(name) and is_justified(why, runs.get(name), now) }
   }
 
+  // Both keep the order that the tests were given in.
+  claim if succeeds {
+    result.skipped == tests.filter(name => can_skip(runs.get(name), now))
+  }
+
+  claim if succeeds {
+    result.reruns.keys() == tests.filter(name => not can_skip(runs.get(name), now))
+  }
+
   // What's reported has changed, and no test watches it.
   claim if succeeds {
     every item, change in result.unwatched {
@@ -103,6 +112,10 @@ pub fn plan(tests: [Text], runs: Map<Text, Run>, before: Snapshot, now: Snapshot
 
   unwatched = changes.unwatched_changes(watched, before, now)
   Plan { reruns, skipped, unwatched }
+}
+
+spec fn can_skip(last_run: Run?, now: Snapshot) -> Bool {
+  last_run is some(run) and reasons.still_stands(run, now)
 }
 
 spec fn is_justified(why: [Reason], last_run: Run?, now: Snapshot) -> Bool {

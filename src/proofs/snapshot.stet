@@ -45,7 +45,6 @@ pub proof fn restores(original: Snapshot, saved: SavedSnapshot, restored: Snapsh
   claim restored == original
 
   spec longest = original.groups.keys().sum(group => group.distance_to_top())
-  prove every group, _ in original.groups { group.distance_to_top() <= longest }
   prove every group, _ in original.groups { restored.groups.has(group) } by {
     leads_to_something_saved(original, saved, group, longest)
   }

@@ -50,6 +50,7 @@ pub fn Name.parent(self) -> Name {
   (parent, rest) = Str(self).cut_last('/')
 
   // The check that this is a name stays in the code, but the claim above shows that it can't fail.
+  // allow(slow-guard): it's one pass over a single name.
   if rest is none { top } else { Name(parent) }
 }
 
@@ -86,7 +87,11 @@ pub fn Name.as_item_member(self) -> Text {
 
 // What it shows for a group. The slash lets a test that walked a tree notice when an item is
 // replaced by a group, which it would have gone into.
-pub fn Name.as_group_member(self) -> Text { "{@as_item_member()}/" }
+pub fn Name.as_group_member(self) -> Text {
+  claim result == @as_item_member() + "/"
+
+  "{@as_item_member()}/"
+}
 
 // No two things look alike in a listing.
 pub proof fn members_differ(name: Name) {

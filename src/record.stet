@@ -156,6 +156,8 @@ pub fn Record.mark_incomplete(edit self, why: Str) {
 }
 
 pub fn Record.is_empty(self) -> Bool {
+  claim result == (@reads.size + @listings.size + @misses.size == 0)
+
   @reads.is_empty() and @listings.is_empty() and @misses.is_empty()
 }
 

@@ -80,23 +80,41 @@ next time, use `json.encode` and `json.decode`.
 - A test is skipped exactly when it passed, its record is complete and not empty, and all of its
   reads, listings and misses match the snapshot. So new tests and those with incomplete records are
   always run.
-- Each test is either rerun or skipped. One that's rerun has at least one reason, and each reason is
-  true.
-- Creating an item that a test looked for in vain selects that test, as does changing one that it
-  read (proved.stet).
-- A record keeps every observation that it's given, or else becomes incomplete and stays so. A
-  snapshot lists each of its items and groups in its parent.
-- Each item that's reported as unwatched has changed in the way given. No test read it or looked for
-  it, or listed its group if it came or went. Every such item is reported, provided that its group is
-  in both snapshots.
+- Each test is either rerun or skipped, in the order given. One that's rerun has at least one
+  reason. It gets every reason that's true of it, whatever its verdict, and no other.
+- Creating an item or a group under a name that a test looked for in vain, by `missed` or by
+  `searched`, selects that test. So does changing an item that it read. Both hold whatever else is
+  recorded or added, before or after, and if the runs and the snapshot are saved and read back
+  (proved.stet).
+- A record holds the observations that it was given, and no others. It becomes incomplete exactly
+  when it's marked so, or is given a bad name or two views of one item or group, and it then stays
+  so.
+- A snapshot holds just the items and groups that were added, and the groups that they're in. Each
+  group lists all of its direct members, and nothing else.
+- An item is reported as unwatched exactly when it has changed and no test watches it. A test
+  watches an item that it read or looked for. It also watches one come or go if it listed the item's
+  group, or if groups came or went with the item and it listed or missed one of those, or listed
+  their parent.
+- No change slips by: if every test could be skipped before an item changed, then afterward the item
+  is reported or some test is rerun.
+- Runs that are saved as JSON read back the same. So do a snapshot's items, groups and members,
+  though the groups and members may be in another order.
+- No call panics or loops forever, unless memory runs out. `stet add` still mentions two loops that
+  may not terminate, since it doesn't look at the proofs that they do.
+
+The proofs start from what your runner gives the package. They can't show that it traced everything,
+or that a fingerprint changes whenever its item does.
 
 ## What's only tested
 
-- Which spellings are the same name, and saving as JSON.
-- That a snapshot's listings have no extra members, and that `add_group` adds the group.
-- That *all* of a test's reasons are given, including each item that's shadowed.
-- Whether a change is watched when its group was created or removed along with it.
-- That no call panics.
+- Which spellings are the same name, and which names are refused. The proofs take that as given.
+- The words for each reason and error, and which cause an incomplete record gives for a bad name or
+  for two views.
+- That no reason is given twice.
+- The exact JSON that's saved, and that damaged JSON is refused.
+- That `json.encode` and `json.decode` take a snapshot through the saved form that its proof is
+  about.
 
-Plans are also compared with a model that runs imaginary tests again after each change. A plan for
-200,000 items and 20,000 tests, with 2 million observations, takes about 0.6 s (test/large.stet).
+Plans, with all of their reasons, are also compared with a model that runs imaginary tests again
+after each change. A plan for 200,000 items and 20,000 tests, with 2 million observations, takes
+about 0.6 s (test/large.stet).

@@ -18,6 +18,28 @@ test "an item or a group that's seen in two states leaves a gap" {
   expect record.gaps.keys() == [:changed_during_run("a"), :changed_during_run("g")]
 }
 
+test "a name that's both found and missed leaves a gap, in either order" {
+  var record = Record()
+  is_group = each(false, true)
+  is_search = each(false, true)
+  for is_found in each([false, true], [true, false]) {
+    if is_found {
+      if is_group { record.listed("cache", []) } else { record.read("cache", "1") }
+    } else {
+      if is_search { record.searched(["./cache"], "b", "1") } else { record.missed("./cache") }
+    }
+  }
+
+  expect record.gaps.keys() == [:changed_during_run("cache")]
+}
+
+test "a search that finds a name that it had tried leaves a gap, and nothing shadows itself" {
+  var record = Record()
+  record.searched(["a", "b"], "./a", "1")
+  expect record.gaps.keys() == [:changed_during_run("a")]
+  expect record.misses["a"].is_empty() and record.misses["b"].keys() == ["a"]
+}
+
 test "a search keeps what it missed, and what it used instead" {
   var record = Record()
   record.searched(["a", "b"], "c", "1")

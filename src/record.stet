@@ -22,6 +22,11 @@ pub type Record {
 }
   claim every pub method { forgets_nothing(old self, self) }
 
+  // This is said of the methods and not of every value, so that any saved record can still be read.
+  claim every pub method {
+    if not (old self).hides_conflict() { not @hides_conflict() }
+  }
+
 // No field has a default, so that a saved record that has lost one is refused and not trusted.
 pub Record is Json
 pub Run is Json
@@ -162,6 +167,11 @@ pub fn Record.is_empty(self) -> Bool {
 }
 
 pub spec fn Record.has_gap(self) -> Bool { @gaps.size > 0 }
+
+// Whether it passes as complete, though it says that some name both was and wasn't there.
+spec fn Record.hides_conflict(self) -> Bool {
+  not @has_gap() and any name, _ in @misses { @reads.has(name) or @listings.has(name) }
+}
 
 // Whether a search missed one name, and then read the other.
 pub spec fn Record.used_instead(self, missing: Name, item: Name) -> Bool {

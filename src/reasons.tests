@@ -59,7 +59,8 @@ test "a new item shadows an old one only if it comes earlier in the search" {
 test "a name that was both read and missed never matches" {
   var run = passed(record => record.missed("a"))
   run.record.read("a", "1")
-  expect why(run, each("", "a=1")).size == 1
+  (now, mismatch) = each(("", "a is gone"), ("a=1", "a now exists"))
+  expect why(run, now) == ["its record is incomplete: a changed while the test ran", mismatch]
 }
 
 test "a run that failed or didn't finish gets every other reason too" {

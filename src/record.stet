@@ -62,7 +62,7 @@ pub fn Record.read(edit self, name: Str, fingerprint: Str) {
   claim identical(@listings, old @listings) and identical(@misses, old @misses)
 
   item = checked_name(name, edit @gaps) else return
-  if @reads.get(item) is some(earlier) and earlier != fingerprint {
+  if @misses.has(item) or (@reads.get(item) is some(earlier) and earlier != fingerprint) {
     @gaps.add(:changed_during_run(item))
   }
 
@@ -86,7 +86,7 @@ pub fn Record.listed(edit self, name: Str, members: [Text]) {
 
   group = checked_name(name, edit @gaps) else return
   seen = Set.of(members)
-  if @listings.get(group) is some(earlier) and earlier != seen {
+  if @misses.has(group) or (@listings.get(group) is some(earlier) and earlier != seen) {
     @gaps.add(:changed_during_run(group))
   }
 
@@ -96,7 +96,7 @@ pub fn Record.listed(edit self, name: Str, members: [Text]) {
 // Records that the test looked for an item or a group, and found nothing.
 pub fn Record.missed(edit self, name: Str) {
   claim if Name.parse(name) is some(missing) { @misses.has(missing) } else { @has_gap() }
-  claim @has_gap() == ((old self).has_gap() or Name.parse(name) is none)
+  claim @has_gap() == ((old self).has_gap() or not (old self).can_miss(name))
   claim every other: Name {
     Name.parse(name) == other or @misses.has(other) == (old @misses).has(other)
   }
@@ -110,6 +110,7 @@ pub fn Record.missed(edit self, name: Str) {
   claim identical(@reads, old @reads) and identical(@listings, old @listings)
 
   missing = checked_name(name, edit @gaps) else return
+  if @reads.has(missing) or @listings.has(missing) { @gaps.add(:changed_during_run(missing)) }
   if not @misses.has(missing) { @misses[missing] = Set() }
 }
 
@@ -122,9 +123,10 @@ pub fn Record.searched(edit self, tried: [Text], found: Str, fingerprint: Str) {
   }
 
   claim @has_gap()
-    == ((old self).has_gap()
-      or not (old self).can_read(found, fingerprint)
-      or any name in tried { Name.parse(name) is none })
+    == ((old self).has_gap() or not (old self).can_read(found, fingerprint) or any name in tried {
+      not (old self).can_miss(name) or Name.parse(name) == Name.parse(found)
+    })
+
   claim every item: Name {
     Name.parse(found) == item or @reads.get(item) == (old @reads).get(item)
   }
@@ -137,7 +139,7 @@ pub fn Record.searched(edit self, tried: [Text], found: Str, fingerprint: Str) {
     every item: Name {
       @used_instead(missing, item)
         == ((old self).used_instead(missing, item)
-          or (is_among(missing, tried) and Name.parse(found) == item))
+          or (is_among(missing, tried) and Name.parse(found) == item and item != missing))
     }
   }
 
@@ -146,9 +148,10 @@ pub fn Record.searched(edit self, tried: [Text], found: Str, fingerprint: Str) {
   @read(found, fingerprint)
   fallback = Name.parse(found)
   for name in tried {
-    missing = checked_name(name, edit @gaps) else continue
-    edit fallbacks = @misses.get_or_insert(missing, Set())
-    if fallback is some(item) { fallbacks.add(item) }
+    @missed(name)
+    if Name.parse(name) is some(missing) and fallback is some(item) and item != missing {
+      @misses[missing].add(item)
+    }
   }
 }
 
@@ -180,12 +183,19 @@ pub spec fn Record.used_instead(self, missing: Name, item: Name) -> Bool {
 
 // Whether the name is good, and the record has no other view of it.
 spec fn Record.can_read(self, name: Str, fingerprint: Str) -> Bool {
-  Name.parse(name) is some(item) and (not @reads.has(item) or @reads.get(item) == fingerprint)
+  Name.parse(name) is some(item)
+    and not @misses.has(item)
+    and (not @reads.has(item) or @reads.get(item) == fingerprint)
 }
 
 spec fn Record.can_list(self, name: Str, members: [Text]) -> Bool {
   Name.parse(name) is some(group)
+    and not @misses.has(group)
     and (not @listings.has(group) or @listings.get(group) == Set.of(members))
+}
+
+spec fn Record.can_miss(self, name: Str) -> Bool {
+  Name.parse(name) is some(missing) and not @reads.has(missing) and not @listings.has(missing)
 }
 
 spec fn is_among(name: Name, spellings: [Text]) -> Bool {

@@ -85,6 +85,14 @@ test "a saved run can't give one item two fingerprints" {
   expect json.try_decode<Run>(saved_run.replace(`"b":"1"`, `"b":"0","b":"1"`)) is none
 }
 
+test "a saved run that both read and missed a name is accepted without a gap, but never skipped" {
+  saved =
+    `{"verdict":"passed","record":{"reads":{"a":"1"},"listings":{},"misses":{"a":[]},"gaps":[]}}`
+  runs = Map.of_pairs([(Text("t"), json.decode<Run>(saved))])
+  now = snapshot_of(each("", "a=1"))
+  expect rerun.plan(["t"], runs, now, now).reruns.keys() == ["t"]
+}
+
 test "a snapshot reads back with all of its groups" {
   snapshot = snapshot_of(each("", "a=1 a/b=2", "a/b/c=1 a/empty/ x/y/z/"))
   expect json.decode<Snapshot>(json.encode(snapshot)) == snapshot

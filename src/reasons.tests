@@ -109,3 +109,28 @@ test "a gap says what went wrong" {
     `its record is incomplete: "../b" isn't a relative path without ".."`,
   ]
 }
+
+test "a member that no group could have is blamed on the record, and not on a change" {
+  member = each("./", "../", ".", "", "/", "g/x", "./x", "sub//")
+  run = passed(record => {
+    record.read("g/x", "1")
+    record.listed("g", ["x", member])
+  })
+
+  expect why(run, "g/x=1")
+    == ["its record is incomplete: \"{member}\" can't be a direct member of g"]
+}
+
+test "so is reading or missing the top group" {
+  name = each(".", "")
+  var run = passed(record => record.read("a", "1"))
+  match each(0..4) {
+    0 => run.record.read(name, "1")
+    1 => run.record.missed(name)
+    2 => run.record.searched([name], "a", "1")
+    else => run.record.searched(["b"], name, "1")
+  }
+
+  problem = "\"{name}\" isn't a relative path below the top group, without \"..\""
+  expect why(run, "a=1") == ["its record is incomplete: {problem}"]
+}

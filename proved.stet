@@ -142,7 +142,7 @@ pub fn saved_and_read(original: Snapshot) -> Snapshot? {
 fn record_call(edit record: Record, call: RecordCall) {
   claim forgets_nothing(old record, record)
   claim every name: Name {
-    if looks_in_vain(call, name) { record.misses.has(name) }
+    if looks_in_vain(call, name) { record.misses.has(name) or record.has_gap() }
   }
 
   match call {

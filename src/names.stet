@@ -37,6 +37,14 @@ pub fn Name.parse(text: Str) -> Name? {
   if parts.is_empty() { top } else { Name.of(parts.join("/")) }
 }
 
+// Reads a name that could be an item's, or be missing. The top group's can't.
+pub fn Name.parse_below_top(text: Str) -> Name? {
+  claim result == if Name.parse(text) == top { none } else { Name.parse(text) }
+
+  name = try Name.parse(text)
+  if name == top { none } else { name }
+}
+
 // The group that this name is directly in. For the top group, that's itself.
 pub fn Name.parent(self) -> Name {
   claim never panics
@@ -91,6 +99,12 @@ pub fn Name.as_group_member(self) -> Text {
   claim result == @as_item_member() + "/"
 
   "{@as_item_member()}/"
+}
+
+// Whether a listing could show this text, for an item or for a group.
+pub fn could_be_member(text: Str) -> Bool {
+  part = text.strip_suffix("/") else text
+  not part.has('/') and part != "" and part != "." and part != ".."
 }
 
 // No two things look alike in a listing.

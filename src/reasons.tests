@@ -106,7 +106,7 @@ test "a gap says what went wrong" {
 
   expect why(run, "a=2") == [
     "its record is incomplete: a changed while the test ran",
-    `its record is incomplete: "../b" isn't a relative path without ".."`,
+    `its record is incomplete: "../b" isn't a relative path below the top group, without ".."`,
   ]
 }
 

@@ -4,7 +4,7 @@
 // even if its runner ignores the problem.
 
 import json { Json }
-import ./names { Name }
+import ./names { Name, could_be_member }
 import ./snapshot { Fingerprint }
 
 // A test that was skipped, canceled or timed out is `unfinished`.
@@ -33,13 +33,18 @@ pub Run is Json
 pub Gap is Json
 
 // Why a record can't be trusted to hold all that the test depends on.
-pub type Gap = reported(Text) | bad_name(Text) | changed_during_run(Name)
+pub type Gap =
+  | reported(Text)
+  | bad_name(Text)
+  | bad_member(group: Name, member: Text)
+  | changed_during_run(Name)
 
 pub Gap is Shown {
   fn text(self) -> Text {
     match self {
       :reported(why) => why
-      :bad_name(name) => "\"{name}\" isn't a relative path without \"..\""
+      :bad_name(name) => "\"{name}\" isn't a relative path below the top group, without \"..\""
+      :bad_member(group, member) => "\"{member}\" can't be a direct member of {group}"
       :changed_during_run(name) => "{name} changed while the test ran"
     }
   }
@@ -53,15 +58,24 @@ pub fn Record.new() -> Record {
 
 // Records that the test read an item, or only checked that it was there.
 pub fn Record.read(edit self, name: Str, fingerprint: Str) {
-  claim if Name.parse(name) is some(item) { @reads.get(item) == fingerprint } else { @has_gap() }
+  claim if Name.parse_below_top(name) is some(item) {
+    @reads.get(item) == fingerprint
+  } else {
+    @has_gap()
+  }
+
   claim @has_gap() == ((old self).has_gap() or not (old self).can_read(name, fingerprint))
   claim every item: Name {
-    Name.parse(name) == item or @reads.get(item) == (old @reads).get(item)
+    Name.parse_below_top(name) == item or @reads.get(item) == (old @reads).get(item)
   }
 
   claim identical(@listings, old @listings) and identical(@misses, old @misses)
 
-  item = checked_name(name, edit @gaps) else return
+  item = Name.parse_below_top(name) else {
+    @gaps.add(:bad_name(name))
+    return
+  }
+
   if @misses.has(item) or (@reads.get(item) is some(earlier) and earlier != fingerprint) {
     @gaps.add(:changed_during_run(item))
   }
@@ -71,10 +85,10 @@ pub fn Record.read(edit self, name: Str, fingerprint: Str) {
 
 // Records a group's direct members, in any order, as in ["a.json", "old/"].
 pub fn Record.listed(edit self, name: Str, members: [Text]) {
-  claim if Name.parse(name) is some(group) {
+  claim if Name.parse(name) is some(group) and members.all(could_be_member) {
     @listings.get(group) == Set.of(members)
   } else {
-    @has_gap()
+    @has_gap() and identical(@listings, old @listings)
   }
 
   claim @has_gap() == ((old self).has_gap() or not (old self).can_list(name, members))
@@ -84,7 +98,16 @@ pub fn Record.listed(edit self, name: Str, members: [Text]) {
 
   claim identical(@reads, old @reads) and identical(@misses, old @misses)
 
-  group = checked_name(name, edit @gaps) else return
+  group = Name.parse(name) else {
+    @gaps.add(:bad_name(name))
+    return
+  }
+
+  if members.first_where(member => not could_be_member(member)) is some(member) {
+    @gaps.add(:bad_member(group, member))
+    return
+  }
+
   seen = Set.of(members)
   if @misses.has(group) or (@listings.get(group) is some(earlier) and earlier != seen) {
     @gaps.add(:changed_during_run(group))
@@ -95,10 +118,10 @@ pub fn Record.listed(edit self, name: Str, members: [Text]) {
 
 // Records that the test looked for an item or a group, and found nothing.
 pub fn Record.missed(edit self, name: Str) {
-  claim if Name.parse(name) is some(missing) { @misses.has(missing) } else { @has_gap() }
+  claim if Name.parse_below_top(name) is some(missing) { @misses.has(missing) } else { @has_gap() }
   claim @has_gap() == ((old self).has_gap() or not (old self).can_miss(name))
   claim every other: Name {
-    Name.parse(name) == other or @misses.has(other) == (old @misses).has(other)
+    Name.parse_below_top(name) == other or @misses.has(other) == (old @misses).has(other)
   }
 
   claim every missing: Name {
@@ -109,7 +132,11 @@ pub fn Record.missed(edit self, name: Str) {
 
   claim identical(@reads, old @reads) and identical(@listings, old @listings)
 
-  missing = checked_name(name, edit @gaps) else return
+  missing = Name.parse_below_top(name) else {
+    @gaps.add(:bad_name(name))
+    return
+  }
+
   if @reads.has(missing) or @listings.has(missing) { @gaps.add(:changed_during_run(missing)) }
   if not @misses.has(missing) { @misses[missing] = Set() }
 }
@@ -117,18 +144,23 @@ pub fn Record.missed(edit self, name: Str) {
 // Records a search that tried some names in vain and then read `found`. An item that's later
 // created under one of those names would shadow it.
 pub fn Record.searched(edit self, tried: [Text], found: Str, fingerprint: Str) {
-  claim if Name.parse(found) is some(item) { @reads.get(item) == fingerprint } else { @has_gap() }
+  claim if Name.parse_below_top(found) is some(item) {
+    @reads.get(item) == fingerprint
+  } else {
+    @has_gap()
+  }
+
   claim every name in tried {
-    if Name.parse(name) is some(missing) { @misses.has(missing) } else { @has_gap() }
+    if Name.parse_below_top(name) is some(missing) { @misses.has(missing) } else { @has_gap() }
   }
 
   claim @has_gap()
     == ((old self).has_gap() or not (old self).can_read(found, fingerprint) or any name in tried {
-      not (old self).can_miss(name) or Name.parse(name) == Name.parse(found)
+      not (old self).can_miss(name) or Name.parse_below_top(name) == Name.parse_below_top(found)
     })
 
   claim every item: Name {
-    Name.parse(found) == item or @reads.get(item) == (old @reads).get(item)
+    Name.parse_below_top(found) == item or @reads.get(item) == (old @reads).get(item)
   }
 
   claim every other: Name {
@@ -139,17 +171,17 @@ pub fn Record.searched(edit self, tried: [Text], found: Str, fingerprint: Str) {
     every item: Name {
       @used_instead(missing, item)
         == ((old self).used_instead(missing, item)
-          or (is_among(missing, tried) and Name.parse(found) == item and item != missing))
+          or (is_among(missing, tried) and Name.parse_below_top(found) == item and item != missing))
     }
   }
 
   claim identical(@listings, old @listings)
 
   @read(found, fingerprint)
-  fallback = Name.parse(found)
+  fallback = Name.parse_below_top(found)
   for name in tried {
     @missed(name)
-    if Name.parse(name) is some(missing) and fallback is some(item) and item != missing {
+    if Name.parse_below_top(name) is some(missing) and fallback is some(item) and item != missing {
       @misses[missing].add(item)
     }
   }
@@ -183,23 +215,26 @@ pub spec fn Record.used_instead(self, missing: Name, item: Name) -> Bool {
 
 // Whether the name is good, and the record has no other view of it.
 spec fn Record.can_read(self, name: Str, fingerprint: Str) -> Bool {
-  Name.parse(name) is some(item)
+  Name.parse_below_top(name) is some(item)
     and not @misses.has(item)
     and (not @reads.has(item) or @reads.get(item) == fingerprint)
 }
 
 spec fn Record.can_list(self, name: Str, members: [Text]) -> Bool {
   Name.parse(name) is some(group)
+    and members.all(could_be_member)
     and not @misses.has(group)
     and (not @listings.has(group) or @listings.get(group) == Set.of(members))
 }
 
 spec fn Record.can_miss(self, name: Str) -> Bool {
-  Name.parse(name) is some(missing) and not @reads.has(missing) and not @listings.has(missing)
+  Name.parse_below_top(name) is some(missing)
+    and not @reads.has(missing)
+    and not @listings.has(missing)
 }
 
 spec fn is_among(name: Name, spellings: [Text]) -> Bool {
-  any text in spellings { Name.parse(text) == name }
+  any text in spellings { Name.parse_below_top(text) == name }
 }
 
 // An observation is only ever replaced in a record that has a gap, and a gap is never closed.
@@ -209,10 +244,4 @@ pub spec fn forgets_nothing(earlier: Record, later: Record) -> Bool {
       or (not earlier.has_gap()
         and (every item, seen in earlier.reads { later.reads.get(item) == seen })
         and every group, seen in earlier.listings { later.listings.get(group) == seen }))
-}
-
-fn checked_name(text: Str, edit gaps: Set<Gap>) -> Name? {
-  name = Name.parse(text)
-  if name is none { gaps.add(:bad_name(text)) }
-  name
 }

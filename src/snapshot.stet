@@ -64,8 +64,7 @@ pub fn Snapshot.add(edit self, name: Str, fingerprint: Str) fails SnapshotError 
     }
   }
 
-  item = Name.parse(name) else fail :bad_name(name)
-  if item == top { fail :bad_name(name) }
+  item = Name.parse_below_top(name) else fail :bad_name(name)
   if @items.get(item) is some(known) and known != fingerprint { fail :two_fingerprints(item) }
 
   @items[item] = fingerprint

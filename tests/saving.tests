@@ -20,11 +20,13 @@ test "every verdict and gap is saved in a stable form" {
   var run = passed(record => {
     record.missed("/a")
     for fingerprint in ["1", "2"] { record.read("b", fingerprint) }
+    record.listed("g", ["../"])
   })
 
   run.verdict = verdict
   expect json.encode(run).starts_with("\{\"verdict\":\"{word}\",")
-  expect json.encode(run).contains(`"gaps":[{"bad_name":"/a"},{"changed_during_run":"b"}]`)
+  expect json.encode(run)
+    .contains(`"gaps":[{"bad_name":"/a"},{"changed_during_run":"b"},{"bad_member":["g","../"]}]`)
 }
 
 // A few names that overlap or need escaping, and any other text.

@@ -240,6 +240,7 @@ spec fn is_among(name: Name, spellings: [Text]) -> Bool {
 // An observation is only ever replaced in a record that has a gap, and a gap is never closed.
 pub spec fn forgets_nothing(earlier: Record, later: Record) -> Bool {
   (every name, _ in earlier.misses { later.misses.has(name) })
+    and (every gap in earlier.gaps { later.gaps.has(gap) })
     and (later.has_gap()
       or (not earlier.has_gap()
         and (every item, seen in earlier.reads { later.reads.get(item) == seen })

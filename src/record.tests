@@ -67,3 +67,18 @@ test "a runner can report a gap" {
   record.mark_incomplete("used the network")
   expect record.gaps.map(gap => "{gap}") == ["used the network"]
 }
+
+test "each gap keeps those before it, and a search goes on past a bad name" {
+  var record = Record()
+  record.searched(["/a", "b", "/c"], "d", "1")
+  record.listed("g", [""])
+  record.listed("b", [])
+  record.mark_incomplete("used the clock")
+  expect record.gaps.keys() == [
+    :bad_name("/a"),
+    :bad_name("/c"),
+    :bad_member("g", ""),
+    :changed_during_run("b"),
+    :reported("used the clock"),
+  ]
+}

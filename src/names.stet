@@ -1,6 +1,8 @@
 // The names of items and groups. A name is a relative path, such as "src/config.toml", and each of
 // its parents is a group.
 
+part proofs/names
+
 // A name has only one spelling. Otherwise a test that missed "./a" wouldn't notice a new "a".
 pub type Name = distinct Text where is_canonical(it)
 
@@ -25,17 +27,30 @@ fn is_edge(text: Str, at: Int) -> Bool { text.get(at) is none | some('/') }
 // Reads a name, dropping any "." parts and extra slashes. Returns none for an absolute path or one
 // with "..", since only the caller can tell which other name it stands for.
 pub fn Name.parse(text: Str) -> Name? {
+  claim (result is none) == (text.starts_with("/") or text.bytes.parts('/').has(".."))
+  claim if result is some(name) { steps(Str(name)) == steps(text) }
+
   // A name that's written out reads back.
   claim every name: Name {
     if text == Str(name) { result == name }
   }
 
+  proof bad_starts_are_bad_parts(text)
   if Name.of(text) is some(name) { return name }
   if text.starts_with("/") { return none }
 
   parts = text.split('/').filter(part => part != "" and part != ".")
-  if parts.is_empty() { top } else { Name.of(parts.join("/")) }
+  if parts.is_empty() { return top }
+
+  spelling = parts.join("/")
+  prove parts == steps(text)
+  proof splits_again(steps(text))
+  proof bad_starts_are_bad_parts(spelling)
+  Name.of(spelling)
 }
+
+// The parts of a path that lead somewhere.
+spec fn steps(text: [u8]) -> [[u8]] { text.parts('/').filter(part => part != "" and part != ".") }
 
 // Reads a name that could be an item's, or be missing. The top group's can't.
 pub fn Name.parse_below_top(text: Str) -> Name? {

@@ -15,6 +15,11 @@ test "dots, spaces and capitals inside a part are kept" {
   expect Name.parse(text) is some(name) and Str(name) == text
 }
 
+test "they're kept in a longer spelling too, as is anything else" {
+  text = each("Café/É", " a/ /b ", "a\\b", "~/a", "C:/a", "a\n")
+  expect Name.parse("./{text}/") is some(name) and Str(name) == text
+}
+
 test "a name is a member of its parent" {
   expect Name("a/b/c").parent() == "a/b" and Name("a").parent() == top and top.parent() == top
   expect Name("a/b/c").as_item_member() == "c" and Name("a").as_item_member() == "a"

@@ -44,6 +44,7 @@ pub fn miss_then_create(
 ) -> Bool {
   proved require looks_in_vain(lookup, name) and creates(creation, name)
   proved require suite.tests.has(suite.test)
+  claim succeeds == suite.tests.all_distinct(test => test)
   claim if succeeds { result }
 
   var record = earlier, now = others
@@ -83,6 +84,12 @@ pub fn read_then_change(
   suite: Suite,
 ) -> Bool {
   proved require suite.tests.has(suite.test)
+  claim if suite.tests.all_distinct(test => test)
+      and Name.parse_below_top(name) is some(item)
+      and not (old others).items.has(item) {
+    succeeds
+  }
+
   claim if succeeds and seen != current { result }
 
   var record = earlier, now = others
@@ -102,6 +109,7 @@ pub fn change_is_noticed(
   before: Snapshot,
   now: Snapshot,
 ) -> Bool {
+  claim succeeds == tests.all_distinct(test => test)
   claim if succeeds and before.items.get(item) != now.items.get(item) { result }
 
   if not rerun.plan(tests, runs, before, before).reruns.is_empty() { return true }
@@ -187,6 +195,7 @@ fn snapshot_calls(edit now: Snapshot, calls: [SnapshotCall]) {
 
 fn is_selected(record: Record, now: Snapshot, suite: Suite) -> Bool {
   proved require suite.tests.has(suite.test)
+  claim succeeds == suite.tests.all_distinct(test => test)
   claim if succeeds {
     result or still_stands(Run { verdict: suite.verdict, record }, now)
   }

@@ -21,8 +21,6 @@ proof fn steps_spell_name(name: Name) {
   claim (name == top) == (steps(text).size == 0)
   claim name == top or steps(text).join("/") == text
 
-  bad_starts_are_bad_parts(text)
-  parts_rejoin(text, text.bytes.parts('/'), "/")
   prove name == top or steps(text) == text.bytes.parts('/')
 }
 
@@ -33,23 +31,7 @@ proof fn bad_starts_are_bad_parts(text: Str) {
   decreases text.size
 
   (first, others) = text.cut('/')
-  prove starts_bad_part(text, 0) == is_bad_part(first)
-  prove every at in 1..=first.size { not starts_bad_part(text, at) }
-  if others is some(rest) {
-    start = first.size + 1
-    bad_starts_are_bad_parts(rest)
-    parts_join(first, '/', rest)
-    prove text.bytes.parts('/') == [first.bytes] + rest.bytes.parts('/')
-    prove every at in 0..=rest.size {
-      starts_bad_part(rest, at) == starts_bad_part(text, start + at)
-    }
-
-    prove every at in start..=text.size {
-      starts_bad_part(text, at) == starts_bad_part(rest, at - start)
-    }
-  } else {
-    parts_one(text, '/')
-  }
+  if others is some(rest) { bad_starts_are_bad_parts(rest) }
 }
 
 spec fn is_bad_part(part: [u8]) -> Bool { part == "" or part == "." or part == ".." }
@@ -60,10 +42,5 @@ proof fn splits_again(parts: [[u8]]) {
   decreases parts.size
 
   last = parts.size - 1
-  if last > 0 {
-    splits_again(parts[..last])
-    parts_join(parts[..last].join("/"), '/', parts[last])
-  } else {
-    parts_one(parts[0], '/')
-  }
+  if last > 0 { splits_again(parts[..last]) }
 }

@@ -122,6 +122,12 @@ pub fn could_be_member(text: Str) -> Bool {
   not part.has('/') and part != "" and part != "." and part != ".."
 }
 
+// So a true listing is never refused.
+pub proof fn real_members_pass(name: Name) {
+  require name != top
+  claim could_be_member(name.as_item_member()) and could_be_member(name.as_group_member())
+}
+
 // No two things look alike in a listing.
 pub proof fn members_differ(name: Name) {
   claim every other: Name {

@@ -55,7 +55,7 @@ the same name as `a/b`. Resolve absolute paths and `..` yourself, since they are
 | `snapshot.add(name, fingerprint)` | This item exists, and so do its groups. It fails for a bad name, or a second, different fingerprint. |
 | `snapshot.add_group(name)` | This group exists, even if it's empty. |
 | `record.read(name, fingerprint)` | The test read this item, or checked that it was there. |
-| `record.listed(name, members)` | It listed this group, or checked that it was there. Members that are groups end with a slash, as in `["a.json", "old/"]`. |
+| `record.listed(name, members)` | It listed this group, or checked that it was there. Give each direct member's own name, and not its path, `.` or `..`. Those that are groups end with a slash, as in `["a.json", "old/"]`. |
 | `record.missed(name)` | It looked for an item or a group, and there was neither. |
 | `record.searched(tried, found, fingerprint)` | It missed each of `tried`, and then read `found`. |
 | `record.mark_incomplete(why)` | It depends on something that wasn't traced, so it must be run again. |
@@ -86,9 +86,13 @@ next time, use `json.encode` and `json.decode`.
   `searched`, selects that test. So does changing an item that it read. Both hold whatever else is
   recorded or added, before or after, and if the runs and the snapshot are saved and read back
   (proved.stet).
-- A record holds the observations that it was given, and no others. It becomes incomplete exactly
-  when it's marked so, or is given a bad name or two views of one item or group, and it then stays
-  so.
+- Two spellings are the same name exactly when they have the same parts, leaving out empty ones and
+  `.`. A spelling is refused exactly when it starts with a slash or has a `..` part, except that `.`
+  itself can't be an item or be missed.
+- A record becomes incomplete exactly when it's marked so, is given a bad name or member, or is
+  given two views of one name: two fingerprints, two listings, or both found and missed. It then
+  keeps each of those causes. No member that a snapshot could list counts as bad.
+- A complete record holds all the observations that it was given, and no record holds any others.
 - A snapshot holds just the items and groups that were added, and the groups that they're in. Each
   group lists all of its direct members, and nothing else.
 - An item is reported as unwatched exactly when it has changed and no test watches it. A test
@@ -107,14 +111,17 @@ or that a fingerprint changes whenever its item does.
 
 ## What's only tested
 
-- Which spellings are the same name, and which names are refused. The proofs take that as given.
-- The words for each reason and error, and which cause an incomplete record gives for a bad name or
-  for two views.
+- That each member which no group could have is found to be bad.
+- The words for each reason and error, and which cause an incomplete record gives for a bad name, a
+  bad member or two views.
 - That no reason is given twice.
-- The exact JSON that's saved, and that damaged JSON is refused.
+- The exact JSON that's saved, and that it's refused if it's cut short, lacks a field, repeats an
+  item or misspells a name. There's no checksum, so other damage can go unnoticed.
 - That `json.encode` and `json.decode` take a snapshot through the saved form that its proof is
   about.
 
 Plans, with all of their reasons, are also compared with a model that runs imaginary tests again
 after each change. A plan for 200,000 items and 20,000 tests, with 2 million observations, takes
-about 0.6 s (test/large.stet).
+about a second (test/large.stet). Each reason takes about 100 bytes, and a test gets one for each
+new member of a group that it listed. So 1,000 new members of a group that all 20,000 list take
+2 GB.

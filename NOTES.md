@@ -11,8 +11,8 @@
 - **Should a test be able to miss just an item, or just a group?** Here a miss means that there was
   neither. A search that passes over the folder `foo` and reads `foo/index.js` has to list `foo`.
   If it's recorded as a miss, the test is always rerun.
-- **What is a group?** SPEC.md doesn't say. Here names are paths, and a group is like a folder: `a/b`
-  is a member of `a`. So a caller can't add an item and forget to add it to its group.
+- **What is a group?** SPEC.md doesn't say. Here names are paths, and a group is like a folder:
+  `a/b` is a member of `a`. So a caller can't add an item and forget to add it to its group.
 - **What is an item "changed" from?** Tests may have last run at different times, and no record
   mentions an unwatched item. So the caller also gives an earlier snapshot. It's used only for the
   list of unwatched changes, and each verdict is judged by its own record.

@@ -59,7 +59,7 @@ pub fn plan(tests: [Text], runs: Map<Text, Run>, before: Snapshot, now: Snapshot
     }
   }
 
-  // One that's rerun gets every reason that's true, and no other.
+  // One that's rerun gets every reason that's due, and no other. Only a true one is due.
   claim if succeeds {
     every name, why in result.reruns { tests.has(name) and is_justified(why, runs.get(name), now) }
   }
@@ -122,8 +122,8 @@ spec fn is_justified(why: [Reason], last_run: Run?, now: Snapshot) -> Bool {
   run = last_run else return why == [:new_test]
   not reasons.still_stands(run, now)
     and why.size > 0
-    and (every reason in why { reasons.is_true(reason, run, now) })
-    and every reason: Reason { reasons.has_if_true(why, reason, run, now) }
+    and (every reason in why { reasons.is_due(reason, run, now) })
+    and every reason: Reason { reasons.has_if_due(why, reason, run, now) }
 }
 
 spec fn is_watched(

@@ -4,6 +4,9 @@ import ./names { Name }
 import ./record { Gap, Record, Run }
 import ./snapshot { Snapshot }
 
+// A bigger change to a group is summed up, since its reasons would be too many to read or to store.
+const max_member_reasons = 5
+
 pub type Reason =
   | new_test
   | failed
@@ -15,7 +18,8 @@ pub type Reason =
   | group_removed(Name)
   | member_added(group: Name, member: Text)
   | member_removed(group: Name, member: Text)
-  | appeared(Name)                     // Something that it looked for in vain now exists.
+  | group_changed(group: Name, added: Size, removed: Size)  // In place of six or more of those two.
+  | appeared(Name)  // Something that it looked for in vain now exists.
   | shadows(name: Name, hidden: Name)  // The same, where it would be found before an item it used.
 
 pub Reason is Shown {
@@ -31,6 +35,8 @@ pub Reason is Shown {
       :group_removed(group) => "the group {group} is gone"
       :member_added(group, member) => "{member} was added to {group}"
       :member_removed(group, member) => "{member} was removed from {group}"
+      :group_changed(group, added, removed) =>
+        "the group {group} has changed: {added} added, {removed} removed"
       :appeared(name) => "{name} now exists"
       :shadows(name, hidden) => "{name} now shadows {hidden}"
     }
@@ -98,6 +104,10 @@ pub spec fn is_true(reason: Reason, run: Run, now: Snapshot) -> Bool {
     :group_removed(group) => run.record.listings.has(group) and not now.groups.has(group)
     :member_added(group, member) => is_only_in(now.groups, run.record.listings, group, member)
     :member_removed(group, member) => is_only_in(run.record.listings, now.groups, group, member)
+    :group_changed(group, added, removed) => run.record.listings.get(group) is some(seen)
+      and now.groups.get(group) is some(current)
+      and added == count_only_in(current, seen)
+      and removed == count_only_in(seen, current)
     :appeared(name) => run.record.misses.get(name) is some(fallbacks)
       and are_all_gone(fallbacks, now)
       and (now.items.has(name) or now.groups.has(name))
@@ -124,36 +134,68 @@ spec fn is_only_in(
     and not those.has(member)
 }
 
-// Returns every reason to run a test again, and none if its verdict still stands.
+spec fn count_only_in(these: Set<Text>, those: Set<Text>) -> Int {
+  these.keys().count(member => not those.has(member))
+}
+
+// A test gets each reason that's true, except that a change to a group's members is either summed
+// up or given member by member, and never both.
+pub spec fn is_due(reason: Reason, run: Run, now: Snapshot) -> Bool {
+  is_true(reason, run, now) and match reason {
+    :member_added(group, _) | :member_removed(group, _) => not has_big_change(group, run, now)
+    :group_changed(group, _, _) => has_big_change(group, run, now)
+    else => true
+  }
+}
+
+spec fn has_big_change(group: Name, run: Run, now: Snapshot) -> Bool {
+  run.record.listings.get(group) is some(seen)
+    and now.groups.get(group) is some(current)
+    and is_big_change(seen, current)
+}
+
+spec fn is_big_change(seen: Set<Text>, current: Set<Text>) -> Bool {
+  count_only_in(current, seen) + count_only_in(seen, current) >= 6
+}
+
+// Returns every reason that a test is due, and none if its verdict still stands.
 pub fn reasons_to_rerun(run: Run, now: Snapshot) -> List<Reason> {
   claim result.is_empty() == still_stands(run, now)
-  claim every reason in result { is_true(reason, run, now) }
-  claim every reason: Reason { has_if_true(result, reason, run, now) } by {
-    prove every gap: Gap { has_if_true(result, :incomplete(gap), run, now) }
-    prove every item: Name { has_if_true(result, :changed(item), run, now) }
-    prove every item: Name { has_if_true(result, :removed(item), run, now) }
-    prove every group: Name { has_if_true(result, :group_removed(group), run, now) }
-    prove every name: Name { has_if_true(result, :appeared(name), run, now) }
+  claim every reason in result { is_due(reason, run, now) }
+  claim every reason: Reason { has_if_due(result, reason, run, now) } by {
+    prove every gap: Gap { has_if_due(result, :incomplete(gap), run, now) }
+    prove every item: Name { has_if_due(result, :changed(item), run, now) }
+    prove every item: Name { has_if_due(result, :removed(item), run, now) }
+    prove every group: Name { has_if_due(result, :group_removed(group), run, now) }
+    prove every name: Name { has_if_due(result, :appeared(name), run, now) }
     prove every name: Name {
-      every item: Name { has_if_true(result, :shadows(name, item), run, now) }
+      every item: Name { has_if_due(result, :shadows(name, item), run, now) }
     }
 
     prove every group: Name {
-      every member: Text { has_if_true(result, :member_added(group, member), run, now) }
+      every member: Text { has_if_due(result, :member_added(group, member), run, now) }
     }
 
     prove every group: Name {
-      every member: Text {
-        has_if_true(result, :member_removed(group, member), run, now)
-      }
+      every member: Text { has_if_due(result, :member_removed(group, member), run, now) }
     }
+
+    prove every group: Name { has_summary_if_due(result, group, run, now) }
   }
 
   run_reasons(run) + read_reasons(run, now) + listing_reasons(run, now) + miss_reasons(run, now)
 }
 
-pub spec fn has_if_true(reasons: [Reason], reason: Reason, run: Run, now: Snapshot) -> Bool {
-  reasons.has(reason) or not is_true(reason, run, now)
+pub spec fn has_if_due(reasons: [Reason], reason: Reason, run: Run, now: Snapshot) -> Bool {
+  reasons.has(reason) or not is_due(reason, run, now)
+}
+
+spec fn has_summary_if_due(reasons: [Reason], group: Name, run: Run, now: Snapshot) -> Bool {
+  every added: Size {
+    every removed: Size {
+      has_if_due(reasons, :group_changed(group, added, removed), run, now)
+    }
+  }
 }
 
 // The reasons that hold whether or not anything has changed.
@@ -178,9 +220,9 @@ fn run_reasons(run: Run) -> List<Reason> {
 
 fn read_reasons(run: Run, now: Snapshot) -> List<Reason> {
   claim result.is_empty() == reads_match(run.record, now)
-  claim every reason in result { is_true(reason, run, now) }
+  claim every reason in result { is_due(reason, run, now) }
   claim every item, _ in run.record.reads {
-    has_if_true(result, :changed(item), run, now) and has_if_true(result, :removed(item), run, now)
+    has_if_due(result, :changed(item), run, now) and has_if_due(result, :removed(item), run, now)
   }
 
   var reasons = List<Reason>()
@@ -196,13 +238,15 @@ fn read_reasons(run: Run, now: Snapshot) -> List<Reason> {
 
 fn listing_reasons(run: Run, now: Snapshot) -> List<Reason> {
   claim result.is_empty() == listings_match(run.record, now)
-  claim every reason in result { is_true(reason, run, now) }
+  claim every reason in result { is_due(reason, run, now) }
   claim every group, _ in run.record.listings {
-    has_if_true(result, :group_removed(group), run, now) and every member: Text {
-      has_if_true(result, :member_added(group, member), run, now)
-        and has_if_true(result, :member_removed(group, member), run, now)
+    has_if_due(result, :group_removed(group), run, now) and every member: Text {
+      has_if_due(result, :member_added(group, member), run, now)
+        and has_if_due(result, :member_removed(group, member), run, now)
     }
   }
+
+  claim every group, _ in run.record.listings { has_summary_if_due(result, group, run, now) }
 
   var reasons = List<Reason>()
   for group, seen in run.record.listings {
@@ -217,7 +261,15 @@ fn listing_reasons(run: Run, now: Snapshot) -> List<Reason> {
 
 fn member_reasons(group: Name, seen: Set<Text>, current: Set<Text>) -> List<Reason> {
   claim result.is_empty() == have_same_members(seen, current)
-  claim every reason in result {
+  claim if is_big_change(seen, current) {
+    result.size == 1
+      and result[0] is :group_changed(name, added, removed)
+      and name == group
+      and added == count_only_in(current, seen)
+      and removed == count_only_in(seen, current)
+  }
+
+  claim is_big_change(seen, current) or every reason in result {
     match reason {
       :member_added(name, member) => name == group and current.has(member) and not seen.has(member)
       :member_removed(name, member) =>
@@ -226,10 +278,18 @@ fn member_reasons(group: Name, seen: Set<Text>, current: Set<Text>) -> List<Reas
     }
   }
 
-  claim every member in current { seen.has(member) or result.has(:member_added(group, member)) }
-  claim every member in seen {
+  claim is_big_change(seen, current)
+    or every member in current { seen.has(member) or result.has(:member_added(group, member)) }
+
+  claim is_big_change(seen, current) or every member in seen {
     current.has(member) or result.has(:member_removed(group, member))
   }
+
+  // New members are counted without visiting them, or a plan would take tests times members.
+  removed = seen.count(member => not current.has(member))
+  added = current.size - (seen.size - removed)
+  if added + removed == 0 { return [] }
+  if added + removed > max_member_reasons { return [:group_changed(group, added, removed)] }
 
   var reasons = List<Reason>()
   for member in current {
@@ -245,10 +305,10 @@ fn member_reasons(group: Name, seen: Set<Text>, current: Set<Text>) -> List<Reas
 
 fn miss_reasons(run: Run, now: Snapshot) -> List<Reason> {
   claim result.is_empty() == misses_match(run.record, now)
-  claim every reason in result { is_true(reason, run, now) }
+  claim every reason in result { is_due(reason, run, now) }
   claim every name, fallbacks in run.record.misses {
-    has_if_true(result, :appeared(name), run, now)
-      and every item in fallbacks { has_if_true(result, :shadows(name, item), run, now) }
+    has_if_due(result, :appeared(name), run, now)
+      and every item in fallbacks { has_if_due(result, :shadows(name, item), run, now) }
   }
 
   var reasons = List<Reason>()

@@ -119,6 +119,10 @@ fn Memory.differences(self, query: Query, now: World) -> List<Text> {
       current = now.list(path) else return ["the group {path} is gone"]
       added = current.filter(member => not seen.has(member))
       removed = seen.filter(member => not current.has(member))
+      if added.size + removed.size >= 6 {
+        return ["the group {path} has changed: {added.size} added, {removed.size} removed"]
+      }
+
       added.map(member => "{member} was added to {path}")
         + removed.map(member => "{member} was removed from {path}")
     }
@@ -147,8 +151,7 @@ fn Memory.used_in_place_of(self, path: Str) -> List<Text> {
 // A change is watched if making it alone would alter the answer to some test's query.
 fn unwatched_in_model(memories: [Memory], before: World, now: World) -> List<Text> {
   var found = List<Text>()
-  for place in Place.all {
-    path = place.path
+  for path in Set.of(before.files.keys() + now.files.keys()) {
     if before.files.get(path) == now.files.get(path) { continue }
 
     (base, source) = if now.files.has(path) { (before, now) } else { (now, before) }
@@ -267,4 +270,33 @@ test "a test that looks everywhere gets all of its reasons, however its run ende
     memories: Map<Text, Memory> = Map.of_pairs([("first", memory)])
     for now in worlds { expect_plan(runs, memories, before, now) }
   }
+}
+
+// The places above are too few for a big change to a group. Here, each of six names in a folder may
+// be a file, a folder, both or neither.
+type Slot { is_file: Bool, is_folder: Bool }
+
+fn World.fill(edit self, folder: Str, slots: [Slot]) {
+  for at, slot in slots {
+    if slot.is_file { @files["{folder}/{at}"] = "1" }
+    if slot.is_folder { @files["{folder}/{at}/inner"] = "1" }
+  }
+}
+
+fn wide_world(in_a: [Slot], in_a_b: [Slot]) -> World {
+  var world = World {}
+  world.fill("a", in_a)
+  world.fill("a/b", in_a_b)
+  world
+}
+
+test "changes of any size to two groups are judged rightly" (
+  slots: [[Slot; 6]; 4],
+  verdict: Verdict,
+) {
+  before = wide_world(slots[0], slots[1])
+  (run, memory) = run_test(before, [:a, :a_b], verdict, true)
+  runs: Map<Text, Run> = Map.of_pairs([("first", run)])
+  memories: Map<Text, Memory> = Map.of_pairs([("first", memory)])
+  expect_plan(runs, memories, before, wide_world(slots[2], slots[3]))
 }

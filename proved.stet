@@ -118,7 +118,7 @@ pub fn change_is_noticed(
   prove every name in tests {
     if runs.get(name) is some(run)
         and change_of(item, before, now) is some(change)
-        and watches(run.record, item, change, before, now) {
+        and watches(run.record, item, change) {
       plan.reruns.has(name)
     }
   } by {

@@ -30,7 +30,7 @@ pub data Plan {
   reruns: Map<Text, List<Reason>>,
   // The tests whose passes still stand.
   skipped: List<Text>,
-  // The changed items that no test's last run would have noticed.
+  // The changed items that no test watches. A listing watches only its direct members come and go.
   unwatched: Map<Name, Change>,
 }
 
@@ -76,8 +76,7 @@ pub fn plan(tests: [Text], runs: Map<Text, Run>, before: Snapshot, now: Snapshot
   // What's reported has changed, and no test watches it.
   claim if succeeds {
     every item, change in result.unwatched {
-      changes.change_of(item, before, now) == change
-        and not is_watched(item, change, tests, runs, before, now)
+      changes.change_of(item, before, now) == change and not is_watched(item, change, tests, runs)
     }
   }
 
@@ -85,7 +84,7 @@ pub fn plan(tests: [Text], runs: Map<Text, Run>, before: Snapshot, now: Snapshot
   claim if succeeds {
     every item: Name {
       if changes.change_of(item, before, now) is some(change) {
-        result.unwatched.has(item) or is_watched(item, change, tests, runs, before, now)
+        result.unwatched.has(item) or is_watched(item, change, tests, runs)
       }
     }
   }
@@ -105,8 +104,7 @@ pub fn plan(tests: [Text], runs: Map<Text, Run>, before: Snapshot, now: Snapshot
   watched = watched_by(tests, runs)
   prove every item: Name {
     every change: Change {
-      watched.covers(item, change, before, now)
-        == is_watched(item, change, tests, runs, before, now)
+      watched.covers(item, change) == is_watched(item, change, tests, runs)
     }
   }
 
@@ -126,16 +124,9 @@ spec fn is_justified(why: [Reason], last_run: Run?, now: Snapshot) -> Bool {
     and every reason: Reason { reasons.has_if_due(why, reason, run, now) }
 }
 
-spec fn is_watched(
-  item: Name,
-  change: Change,
-  tests: [Text],
-  runs: Map<Text, Run>,
-  before: Snapshot,
-  now: Snapshot,
-) -> Bool {
+spec fn is_watched(item: Name, change: Change, tests: [Text], runs: Map<Text, Run>) -> Bool {
   any name in tests {
-    runs.get(name) is some(run) and changes.watches(run.record, item, change, before, now)
+    runs.get(name) is some(run) and changes.watches(run.record, item, change)
   }
 }
 

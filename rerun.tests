@@ -31,6 +31,51 @@ test "a failed test still watches what it observed" {
   expect result.unwatched.keys() == ["b"]
 }
 
+fn why(result: Plan, name: Str) -> List<Text> { result.reruns[name].map(reason => "{reason}") }
+
+fn report(result: Plan) -> List<Text> {
+  result.unwatched.map((item, change) => "{item} {change.name}")
+}
+
+test "what a new group holds is reported, though a test listed its parent" {
+  run = passed(record => {
+    record.read("t.py", "1")
+    record.listed(".", ["t.py"])
+  })
+
+  runs: Map<Text, Run> = Map.of_pairs([("t", run)])
+  now = snapshot_of("t.py=1 notes.txt=1 deploy/prod.sh=1 deploy/keys/rotate.sh=1")
+  result = plan(["t"], runs, snapshot_of("t.py=1"), now)
+  expect why(result, "t") == ["notes.txt was added to .", "deploy/ was added to ."]
+  expect report(result) == ["deploy/prod.sh created", "deploy/keys/rotate.sh created"]
+}
+
+test "what a removed group held is reported, unless a test listed it as a direct member" {
+  run = passed(record => {
+    record.listed(".", ["t.py", "deploy/"])
+    record.listed("deploy", ["prod.sh", "keys/"])
+  })
+
+  runs: Map<Text, Run> = Map.of_pairs([("t", run)])
+  before = snapshot_of("t.py=1 deploy/prod.sh=1 deploy/keys/rotate.sh=1")
+  result = plan(["t"], runs, before, snapshot_of("t.py=1"))
+  expect why(result, "t") == ["deploy/ was removed from .", "the group deploy is gone"]
+  expect report(result) == ["deploy/keys/rotate.sh removed"]
+}
+
+test "a miss watches only that very name, though anything inside it selects the test" {
+  runs: Map<Text, Run> = Map.of_pairs([
+    ("group", passed(record => record.missed("local"))),
+    ("item", passed(record => record.missed("local/app.toml"))),
+  ])
+
+  now = snapshot_of("local/app.toml=1 local/extra.toml=1")
+  result = plan(["group", "item"], runs, Snapshot(), now)
+  expect why(result, "group") == ["local now exists"]
+  expect why(result, "item") == ["local/app.toml now exists"]
+  expect report(result) == ["local/extra.toml created"]
+}
+
 test "two tests can't share a name" {
   expect plan(["a", "b", "a"], Map(), Snapshot(), Snapshot()) fails DuplicateTest { name: "a" }
   expect "{DuplicateTest { name: "a" }}" == `two tests are named "a"`

@@ -1,9 +1,9 @@
 // The items that differ between two snapshots, and whether any test watches them.
 
-import ./names { Name, top }
+import ./names { Name }
 import ./reasons { still_stands }
 import ./record { Record, Run }
-import ./snapshot { Snapshot, has_groups_of, listing_shows }
+import ./snapshot { Snapshot, listing_shows }
 
 pub type Change = created | edited | removed
 
@@ -48,48 +48,26 @@ pub spec fn change_of(item: Name, before: Snapshot, now: Snapshot) -> Change? {
   }
 }
 
-// The rule for whether one run watches a change. A listing shows names, and not contents, so it
-// doesn't watch an edit.
-pub spec fn watches(
-  record: Record,
-  item: Name,
-  change: Change,
-  before: Snapshot,
-  now: Snapshot,
-) -> Bool {
+// The rule for whether one run watches a change. A listing shows the names of direct members, so it
+// doesn't watch an edit, or anything further down.
+pub spec fn watches(record: Record, item: Name, change: Change) -> Bool {
   record.reads.has(item)
     or record.misses.has(item)
-    or (change == :created and watches_presence(record, item, without: before))
-    or (change == :removed and watches_presence(record, item, without: now))
-}
-
-// It listed the item's group, or would notice any of the groups that came or went with the item.
-spec fn watches_presence(record: Record, item: Name, without: Snapshot) -> Bool {
-  record.listings.has(item.parent()) or any group: Name {
-    is_lacked(group, item, without)
-      and (record.misses.has(group)
-        or record.listings.has(group)
-        or record.listings.has(group.parent()))
-  }
-}
-
-// Whether the item is inside this group, and the snapshot lacks it.
-spec fn is_lacked(group: Name, item: Name, without: Snapshot) -> Bool {
-  item.is_inside(group) and not without.groups.has(group)
+    or (change is :created | :removed and record.listings.has(item.parent()))
 }
 
 pub fn unwatched_changes(watched: Watched, before: Snapshot, now: Snapshot) -> Map<Name, Change> {
   claim every item, change in result {
-    change_of(item, before, now) == change and not watched.covers(item, change, before, now)
+    change_of(item, before, now) == change and not watched.covers(item, change)
   }
 
   claim every item: Name {
     if change_of(item, before, now) is some(change) {
-      result.has(item) or watched.covers(item, change, before, now)
+      result.has(item) or watched.covers(item, change)
     }
   }
 
-  changes(before, now).filter((item, change) => not watched.notices(item, change, before, now))
+  changes(before, now).filter((item, change) => not watched.covers(item, change))
 }
 
 fn changes(before: Snapshot, now: Snapshot) -> Map<Name, Change> {
@@ -129,64 +107,8 @@ fn changes(before: Snapshot, now: Snapshot) -> Map<Name, Change> {
 }
 
 // The same rule as `watches`, for all of the runs at once.
-pub spec fn Watched.covers(
-  self,
-  item: Name,
-  change: Change,
-  before: Snapshot,
-  now: Snapshot,
-) -> Bool {
-  opaque
-  @reads.has(item)
-    or @misses.has(item)
-    or (change == :created and @covers_presence(item, without: before))
-    or (change == :removed and @covers_presence(item, without: now))
-}
-
-spec fn Watched.covers_presence(self, item: Name, without: Snapshot) -> Bool {
-  @listings.has(item.parent()) or any group: Name {
-    is_lacked(group, item, without)
-      and (@misses.has(group) or @listings.has(group) or @listings.has(group.parent()))
-  }
-}
-
-fn Watched.notices(self, item: Name, change: Change, before: Snapshot, now: Snapshot) -> Bool {
-  claim result == @covers(item, change, before, now)
-
-  if @reads.has(item) or @misses.has(item) { return true }
-
-  match change {
-    :edited => false  // A listing shows names, and not contents.
-    :created => @notices_presence(item, without: before)
-    :removed => @notices_presence(item, without: now)
-  }
-}
-
-// Whether a test could tell that an item is there, compared with a snapshot that lacks it. Groups
-// that the snapshot also lacks came or went with the item, so a test that notices one counts too.
-fn Watched.notices_presence(self, item: Name, without: Snapshot) -> Bool {
-  claim terminates
-  claim result == @covers_presence(item, without)
-
-  var group = item.parent()
-  while not without.groups.has(group) {
-    decreases group.distance_to_top()
-    invariant item.is_inside(group) or group == top
-    invariant if @listings.has(group) { @covers_presence(item, without) }
-    invariant if @covers_presence(item, without) {
-      @listings.has(group) or any outer: Name {
-        (outer == group or group.is_inside(outer))
-          and not without.groups.has(outer)
-          and (@misses.has(outer) or @listings.has(outer) or @listings.has(outer.parent()))
-      }
-    }
-
-    if @listings.has(group) or @misses.has(group) { return true }
-    group = group.parent()
-  }
-
-  proof has_groups_of(without, group)
-  @listings.has(group)
+pub fn Watched.covers(self, item: Name, change: Change) -> Bool {
+  @reads.has(item) or @misses.has(item) or (change != :edited and @listings.has(item.parent()))
 }
 
 // Watching is for real: a run that watches a change can't stand both before it and after.
@@ -197,28 +119,9 @@ pub proof fn watching_tells_apart(
   before: Snapshot,
   now: Snapshot,
 ) {
-  require change_of(item, before, now) == change, watches(run.record, item, change, before, now)
+  require change_of(item, before, now) == change, watches(run.record, item, change)
   claim not (still_stands(run, before) and still_stands(run, now))
 
-  if change == :created { presence_tells_apart(run, item, now, without: before) }
-  if change == :removed { presence_tells_apart(run, item, before, without: now) }
-}
-
-proof fn presence_tells_apart(run: Run, item: Name, holder: Snapshot, without: Snapshot) {
-  require holder.items.has(item), not without.items.has(item)
-  claim not (watches_presence(run.record, item, without)
-    and still_stands(run, holder)
-    and still_stands(run, without))
-
-  listing_shows(holder, item)
-  listing_shows(without, item)
-  has_groups_of(holder, item)
-  prove every group: Name {
-    if is_lacked(group, item, without) and run.record.listings.has(group.parent()) {
-      not (still_stands(run, holder) and still_stands(run, without))
-    }
-  } by {
-    listing_shows(holder, group)
-    listing_shows(without, group)
-  }
+  listing_shows(before, item)
+  listing_shows(now, item)
 }

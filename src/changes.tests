@@ -21,19 +21,21 @@ test "a listing watches its members come and go, but not their contents" {
   expect found == ["g/a edited"]
 }
 
-test "a listing watches a deeper item only if a member comes or goes with it" {
+test "a listing doesn't watch a deeper item, even if a member comes or goes with it" {
   before = "g/kept/a=1 g/gone/deep/a=1"
   now = "g/kept/b=1 g/new/deep/a=1"
   found = unwatched(before, now, record => record.listed("g", ["kept/", "gone/"]))
-  expect found == ["g/kept/b created", "g/kept/a removed"]
+  expect found
+    == ["g/kept/b created", "g/new/deep/a created", "g/kept/a removed", "g/gone/deep/a removed"]
 }
 
-test "a missing group watches the items that create it" {
-  expect unwatched("", "g/x/a=1 h/a=1", record => record.missed("g")) == ["h/a created"]
+test "a missing group doesn't watch the items that create it" {
+  found = unwatched("", "g/a=1 g/x/a=1 h/a=1", record => record.missed("g"))
+  expect found == ["g/a created", "g/x/a created", "h/a created"]
 }
 
-test "a listing of a group that came or went watches the items deep inside it" {
-  (before, now) = each(("", "g/x/a=1"), ("g/x/a=1", ""))
-  expect unwatched(before, now, record => record.listed("g", ["x/"])).is_empty()
-  expect unwatched(before, now, record => record.listed("g/other", [])).size == 1
+test "a listing of a group that came or went watches only the items directly in it" {
+  (before, now, change) = each(("", "g/a=1 g/x/a=1", "created"), ("g/a=1 g/x/a=1", "", "removed"))
+  expect unwatched(before, now, record => record.listed("g", ["a", "x/"])) == ["g/x/a {change}"]
+  expect unwatched(before, now, record => record.listed("g/other", [])).size == 2
 }

@@ -148,16 +148,30 @@ fn Memory.used_in_place_of(self, path: Str) -> List<Text> {
   used
 }
 
-// A change is watched if making it alone would alter the answer to some test's query.
+// Whether the test read this file, looked for it in vain, or listed the folder that it came to or
+// went from.
+fn Memory.watches(self, path: Str, came_or_went: Bool) -> Bool {
+  (start, name) = path.cut_last('/')
+  folder = if name is none { "." } else { start }
+  @queries.has(:file(path))
+    or @queries.has(:anything(path))
+    or (came_or_went and @queries.has(:folder(folder)))
+}
+
 fn unwatched_in_model(memories: [Memory], before: World, now: World) -> List<Text> {
   var found = List<Text>()
   for path in Set.of(before.files.keys() + now.files.keys()) {
     if before.files.get(path) == now.files.get(path) { continue }
 
-    (base, source) = if now.files.has(path) { (before, now) } else { (now, before) }
-    var altered = copy base
-    altered.files[path] = source.files[path]
-    if memories.any(memory => memory.can_tell_apart(base, altered)) { continue }
+    came_or_went = before.files.has(path) != now.files.has(path)
+    if memories.any(memory => memory.watches(path, came_or_went)) {
+      // Watching is for real: making this change alone would alter the answer to some test's query.
+      (base, source) = if now.files.has(path) { (before, now) } else { (now, before) }
+      var altered = copy base
+      altered.files[path] = source.files[path]
+      expect memories.any(memory => memory.can_tell_apart(base, altered))
+      continue
+    }
 
     kind = if not now.files.has(path) {
       "removed"

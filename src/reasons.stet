@@ -1,5 +1,7 @@
 // Why one test's last verdict no longer stands.
 
+part proofs/reasons
+
 import ./names { Name }
 import ./record { Gap, Record, Run }
 import ./snapshot { Snapshot }
@@ -288,6 +290,10 @@ fn member_reasons(group: Name, seen: Set<Text>, current: Set<Text>) -> List<Reas
   // New members are counted without visiting them, or a plan would take tests times members.
   removed = seen.count(member => not current.has(member))
   added = current.size - (seen.size - removed)
+  proof shared_counts_agree(seen, current)
+  prove removed == count_only_in(seen, current)
+  prove added == count_only_in(current, seen)
+  prove (added + removed == 0) == have_same_members(seen, current)
   if added + removed == 0 { return [] }
   if added + removed > max_member_reasons { return [:group_changed(group, added, removed)] }
 

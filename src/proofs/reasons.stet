@@ -1,0 +1,21 @@
+// Lemmas about counting a group's members.
+
+part of reasons
+
+// The members that two sets share come to the same number, whichever set they're counted in.
+proof fn shared_counts_agree(one: Set<Text>, other: Set<Text>) {
+  claim one.size - count_only_in(one, other) == other.size - count_only_in(other, one)
+
+  shares_no_more(one, other)
+  shares_no_more(other, one)
+}
+
+proof fn shares_no_more(one: Set<Text>, other: Set<Text>) {
+  claim one.size - count_only_in(one, other) <= other.size - count_only_in(other, one)
+
+  spec these = one.keys().filter(member => other.has(member))
+  spec those = other.keys().filter(member => one.has(member))
+  prove these.size == one.size - count_only_in(one, other)
+  prove those.size == other.size - count_only_in(other, one)
+  pigeonhole(these, member => member, those)
+}

@@ -64,6 +64,11 @@ pub fn plan(tests: [Text], runs: Map<Text, Run>, before: Snapshot, now: Snapshot
     every name, why in result.reruns { tests.has(name) and is_justified(why, runs.get(name), now) }
   }
 
+  // However much a group has changed, no test gets more than five reasons about its members.
+  claim if succeeds {
+    every _, why in result.reruns { reasons.is_brief(why) }
+  }
+
   // Both keep the order that the tests were given in.
   claim if succeeds {
     result.skipped == tests.filter(name => can_skip(runs.get(name), now))

@@ -143,6 +143,7 @@ spec fn count_only_in(these: Set<Text>, those: Set<Text>) -> Int {
 // A test gets each reason that's true, except that a change to a group's members is either summed
 // up or given member by member, and never both.
 pub spec fn is_due(reason: Reason, run: Run, now: Snapshot) -> Bool {
+  opaque
   is_true(reason, run, now) and match reason {
     :member_added(group, _) | :member_removed(group, _) => not has_big_change(group, run, now)
     :group_changed(group, _, _) => has_big_change(group, run, now)
@@ -160,9 +161,28 @@ spec fn is_big_change(seen: Set<Text>, current: Set<Text>) -> Bool {
   count_only_in(current, seen) + count_only_in(seen, current) >= 6
 }
 
+// Whether there are at most five reasons about the members of any one group.
+pub spec fn is_brief(reasons: [Reason]) -> Bool {
+  opaque
+  every group: Name { count_about_members(reasons, group) <= 5 }
+}
+
+spec fn count_about_members(reasons: [Reason], group: Name) -> Int {
+  reasons.count(reason => group_of_members(reason) == group)
+}
+
+// The group whose members a reason is about, if any.
+spec fn group_of_members(reason: Reason) -> Name? {
+  match reason {
+    :member_added(group, _) | :member_removed(group, _) | :group_changed(group, _, _) => group
+    else => none
+  }
+}
+
 // Returns every reason that a test is due, and none if its verdict still stands.
 pub fn reasons_to_rerun(run: Run, now: Snapshot) -> List<Reason> {
   claim result.is_empty() == still_stands(run, now)
+  claim is_brief(result)
   claim every reason in result { is_due(reason, run, now) }
   claim every reason: Reason { has_if_due(result, reason, run, now) } by {
     prove every gap: Gap { has_if_due(result, :incomplete(gap), run, now) }
@@ -202,10 +222,15 @@ spec fn has_summary_if_due(reasons: [Reason], group: Name, run: Run, now: Snapsh
 
 // The reasons that hold whether or not anything has changed.
 fn run_reasons(run: Run) -> List<Reason> {
+  claim result.is_empty() == is_complete_pass(run)
   claim result.has(:failed) == (run.verdict == :failed)
   claim result.has(:unfinished) == (run.verdict == :unfinished)
   claim result.has(:empty_record) == run.record.is_empty()
   claim every gap in run.record.gaps { result.has(:incomplete(gap)) }
+  claim every reason in result {
+    reason is :failed | :unfinished | :empty_record
+      or (reason is :incomplete(gap) and run.record.gaps.has(gap))
+  }
 
   var reasons: List<Reason> = match run.verdict {
     :passed => []
@@ -222,6 +247,7 @@ fn run_reasons(run: Run) -> List<Reason> {
 
 fn read_reasons(run: Run, now: Snapshot) -> List<Reason> {
   claim result.is_empty() == reads_match(run.record, now)
+  claim every reason in result { group_of_members(reason) is none }
   claim every reason in result { is_due(reason, run, now) }
   claim every item, _ in run.record.reads {
     has_if_due(result, :changed(item), run, now) and has_if_due(result, :removed(item), run, now)
@@ -240,6 +266,7 @@ fn read_reasons(run: Run, now: Snapshot) -> List<Reason> {
 
 fn listing_reasons(run: Run, now: Snapshot) -> List<Reason> {
   claim result.is_empty() == listings_match(run.record, now)
+  claim is_brief(result)
   claim every reason in result { is_due(reason, run, now) }
   claim every group, _ in run.record.listings {
     has_if_due(result, :group_removed(group), run, now) and every member: Text {
@@ -252,6 +279,10 @@ fn listing_reasons(run: Run, now: Snapshot) -> List<Reason> {
 
   var reasons = List<Reason>()
   for group, seen in run.record.listings {
+    invariant every name: Name {
+      count_about_members(reasons, name) <= if _rest.has(name) { 0 } else { 5 }
+    }
+
     match now.groups.get(group) {
       none => reasons.push(:group_removed(group))
       some(current) => reasons.append(member_reasons(group, seen, current))
@@ -263,6 +294,8 @@ fn listing_reasons(run: Run, now: Snapshot) -> List<Reason> {
 
 fn member_reasons(group: Name, seen: Set<Text>, current: Set<Text>) -> List<Reason> {
   claim result.is_empty() == have_same_members(seen, current)
+  claim result.size <= 5
+  claim every reason in result { group_of_members(reason) == group }
   claim if is_big_change(seen, current) {
     result.size == 1
       and result[0] is :group_changed(name, added, removed)
@@ -297,20 +330,15 @@ fn member_reasons(group: Name, seen: Set<Text>, current: Set<Text>) -> List<Reas
   if added + removed == 0 { return [] }
   if added + removed > max_member_reasons { return [:group_changed(group, added, removed)] }
 
-  var reasons = List<Reason>()
-  for member in current {
-    if not seen.has(member) { reasons.push(:member_added(group, member)) }
-  }
-
-  for member in seen {
-    if not current.has(member) { reasons.push(:member_removed(group, member)) }
-  }
-
-  reasons
+  came = current.difference(seen)
+  went = seen.difference(current)
+  came.map(member => Reason.member_added(group, member))
+    + went.map(member => Reason.member_removed(group, member))
 }
 
 fn miss_reasons(run: Run, now: Snapshot) -> List<Reason> {
   claim result.is_empty() == misses_match(run.record, now)
+  claim every reason in result { group_of_members(reason) is none }
   claim every reason in result { is_due(reason, run, now) }
   claim every name, fallbacks in run.record.misses {
     has_if_due(result, :appeared(name), run, now)

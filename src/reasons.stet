@@ -321,7 +321,8 @@ fn member_reasons(group: Name, seen: Set<Text>, current: Set<Text>) -> List<Reas
   }
 
   // New members are counted without visiting them, or a plan would take tests times members.
-  removed = seen.count(member => not current.has(member))
+  went = seen.difference(current)
+  removed = went.size
   added = current.size - (seen.size - removed)
   proof shared_counts_agree(seen, current)
   prove removed == count_only_in(seen, current)
@@ -330,9 +331,7 @@ fn member_reasons(group: Name, seen: Set<Text>, current: Set<Text>) -> List<Reas
   if added + removed == 0 { return [] }
   if added + removed > max_member_reasons { return [:group_changed(group, added, removed)] }
 
-  came = current.difference(seen)
-  went = seen.difference(current)
-  came.map(member => Reason.member_added(group, member))
+  current.difference(seen).map(member => Reason.member_added(group, member))
     + went.map(member => Reason.member_removed(group, member))
 }
 

@@ -268,19 +268,16 @@ fn listing_reasons(run: Run, now: Snapshot) -> List<Reason> {
   claim result.is_empty() == listings_match(run.record, now)
   claim is_brief(result)
   claim every reason in result { is_due(reason, run, now) }
-  claim every group, _ in run.record.listings {
-    has_if_due(result, :group_removed(group), run, now) and every member: Text {
-      has_if_due(result, :member_added(group, member), run, now)
-        and has_if_due(result, :member_removed(group, member), run, now)
-    }
-  }
-
-  claim every group, _ in run.record.listings { has_summary_if_due(result, group, run, now) }
+  claim every group, _ in run.record.listings { explains_listing(result, group, run, now) }
 
   var reasons = List<Reason>()
   for group, seen in run.record.listings {
     invariant every name: Name {
       count_about_members(reasons, name) <= if _rest.has(name) { 0 } else { 5 }
+    }
+
+    invariant every name, _ in run.record.listings {
+      _rest.has(name) or explains_listing(reasons, name, run, now)
     }
 
     match now.groups.get(group) {
@@ -290,6 +287,16 @@ fn listing_reasons(run: Run, now: Snapshot) -> List<Reason> {
   }
 
   reasons
+}
+
+// Whether these include every reason that's due about one listing.
+spec fn explains_listing(reasons: [Reason], group: Name, run: Run, now: Snapshot) -> Bool {
+  has_if_due(reasons, :group_removed(group), run, now)
+    and has_summary_if_due(reasons, group, run, now)
+    and every member: Text {
+      has_if_due(reasons, :member_added(group, member), run, now)
+        and has_if_due(reasons, :member_removed(group, member), run, now)
+    }
 }
 
 fn member_reasons(group: Name, seen: Set<Text>, current: Set<Text>) -> List<Reason> {

@@ -7,7 +7,7 @@ proof fn shared_counts_agree(one: Set<Text>, other: Set<Text>) {
   claim one.size - count_only_in(one, other) == other.size - count_only_in(other, one)
 
   shares_no_more(one, other)
-  shares_no_more(other, one)
+  shares_no_more(other, one)  // Neither count is more than the other, so they're equal.
 }
 
 proof fn shares_no_more(one: Set<Text>, other: Set<Text>) {

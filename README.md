@@ -65,6 +65,19 @@ A verdict is `:passed`, `:failed` or `:unfinished`. A `Reason` can be printed, o
 (src/reasons.stet). `before` is only used to find unwatched changes. To keep runs and snapshots for
 next time, use `json.encode` and `json.decode`.
 
+A test gets a reason for each member that was added to or removed from a group that it listed, up to
+five for each group. For six or more it gets one `:group_changed(group, added, removed)` instead,
+which prints as `the group gen has changed: 1000 added, 0 removed`.
+
+A test *watches* a changed item in just three ways:
+
+- It read that item.
+- It looked in vain for that very name.
+- The item was created or removed, and the test listed the group that it's directly in.
+
+So if `deploy/prod.sh` is created along with its group, a test that listed `.` is rerun, and the
+item is still reported as unwatched.
+
 ## What your runner has to get right
 
 - **Put everything that tests can see in the snapshot,** and not only what they read. Whatever is
@@ -81,7 +94,10 @@ next time, use `json.encode` and `json.decode`.
   reads, listings and misses match the snapshot. So new tests and those with incomplete records are
   always run.
 - Each test is either rerun or skipped, in the order given. One that's rerun has at least one
-  reason. It gets every reason that's true of it, whatever its verdict, and no other.
+  reason. Every reason is true, counts included. It gets each one that's true of it, whatever its
+  verdict, except that a change to a group's members is given only as a summary if six or more came
+  or went, and otherwise only member by member.
+- No test gets more than five reasons about the members of one group.
 - Creating an item or a group under a name that a test looked for in vain, by `missed` or by
   `searched`, selects that test. So does changing an item that it read. Both hold whatever else is
   recorded or added, before or after, and if the runs and the snapshot are saved and read back
@@ -95,16 +111,14 @@ next time, use `json.encode` and `json.decode`.
 - A complete record holds all the observations that it was given, and no record holds any others.
 - A snapshot holds just the items and groups that were added, and the groups that they're in. Each
   group lists all of its direct members, and nothing else.
-- An item is reported as unwatched exactly when it has changed and no test watches it. A test
-  watches an item that it read or looked for. It also watches one come or go if it listed the item's
-  group, or if groups came or went with the item and it listed or missed one of those, or listed
-  their parent.
+- An item is reported as unwatched exactly when it has changed and no test watches it in one of the
+  three ways above.
 - No change slips by: if every test could be skipped before an item changed, then afterward the item
   is reported or some test is rerun.
 - Runs that are saved as JSON read back the same. So do a snapshot's items, groups and members,
   though the groups and members may be in another order.
-- No call panics or loops forever, unless memory runs out. `stet add` still mentions two loops that
-  may not terminate, since it doesn't look at the proofs that they do.
+- No call panics or loops forever, unless memory runs out. `stet add` still mentions one loop that
+  may not terminate, since it doesn't look at the proof that it does.
 
 The proofs start from what your runner gives the package. They can't show that it traced everything,
 or that a fingerprint changes whenever its item does.
@@ -122,6 +136,5 @@ or that a fingerprint changes whenever its item does.
 
 Plans, with all of their reasons, are also compared with a model that runs imaginary tests again
 after each change. A plan for 200,000 items and 20,000 tests, with 2 million observations, takes
-about a second (test/large.stet). Each reason takes about 100 bytes, and a test gets one for each
-new member of a group that it listed. So 1,000 new members of a group that all 20,000 list take
-2 GB.
+about a second (test/large.stet). If 20,000 tests each listed a group of one item, and 10,000 are
+added to it, the plan takes about 10 ms, and the whole program 20 MB (test/big_change.stet).

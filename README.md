@@ -97,7 +97,8 @@ item is still reported as unwatched.
   reason. Every reason is true, counts included. It gets each one that's true of it, whatever its
   verdict, except that a change to a group's members is given only as a summary if six or more came
   or went, and otherwise only member by member.
-- No test gets more than five reasons about the members of one group.
+- No test gets more than five reasons about the members of one group that it listed. Reasons about
+  names that it read or missed in that group are extra.
 - Creating an item or a group under a name that a test looked for in vain, by `missed` or by
   `searched`, selects that test. So does changing an item that it read. Both hold whatever else is
   recorded or added, before or after, and if the runs and the snapshot are saved and read back

@@ -1,5 +1,12 @@
 # Notes
 
+## Open questions
+- Should a no to "is `.` a group" make a record incomplete? The ticket doesn't list it among the
+  causes, so it's recorded, and its test is always rerun with ". is now a group".
+- Does the limit of five reasons about a pattern count the causes of an incomplete record? It's
+  taken not to, as for a group. So a test with two results for one pattern may get that cause, and
+  five reasons about the matches too.
+
 ## Rules that must always hold
 1. A test is skipped only if it passed and everything it observed is unchanged.
 2. Creating an item that a test once looked for in vain always selects that test.
@@ -7,22 +14,34 @@
 4. No test is rerun for nothing: each comes with reasons, and every reason is true, counts included.
 5. No test is lost: each one is either rerun or skipped, and never both.
 6. A changed item that no test watches is always reported, and nothing else is. A test watches it in
-   just three ways: it read the item; it looked in vain for that very name; or the item was created
-   or removed, and the test listed the group that it's directly in.
-7. A test never gets more than five reasons about the members of one group.
+   just five ways. It read the item, or it looked in vain for that very name. Or the item was
+   created or removed, and the test listed the group that it's directly in, asked whether that very
+   name is an item, or searched by a pattern that the item matches.
+7. A test never gets more than five reasons about the members of one group, or about the matches of
+   one pattern.
+8. A search by pattern or a check selects its test exactly when it would now get another answer. So
+   creating anything that matches a test's pattern always selects that test.
+9. Planning doesn't go through every item for every test, and no pattern makes it hang.
 
 ## Other rules
 - Names are paths, and groups are like folders: `a/b` is a member of `a`.
 - The caller gives the earlier snapshot. It's used only for the list of unwatched changes, and each
   verdict is judged by its own record.
-- A test with an empty record is rerun. A record with only listings or misses is trusted.
+- A test with an empty record is rerun. One with only listings, misses, checks or searches by
+  pattern is trusted.
 - `missed` means that there was neither an item nor a group. A search that passes over the folder
-  `foo` has to list it, or its test is always rerun.
+  `foo` has to record that `foo` isn't an item, or list it, or its test is always rerun.
 - Tests keep the order that they were given in, among both the reruns and the skipped.
 - A test gets every reason that applies, with one exception. If a group that it listed still exists,
   and the members added and removed since come to six or more, it gets one reason with both counts
-  in place of one for each member. An item that became a group, or the reverse, counts as one
-  removed and one added. The limit is for each group, and other reasons about an item in it stay.
+  in place of one for each member. The same goes for the matches of a pattern. An item that became a
+  group, or the reverse, counts as one removed and one added. The limit is for each group and each
+  pattern, and other reasons about an item stay.
+- A yes that's no longer true gives "NAME is gone" or "the group NAME is gone", just once even if
+  the test also read or listed it. A no gives "NAME is now an item" or "NAME is now a group", beside
+  any reason for a miss of that name.
+- `a/**` matches `a` itself, as an item or a group, since `**` may stand for no parts. `a/*` and
+  `a/*/` are different patterns, and so are `a/**` and `a/**/**`.
 - A missed name that now exists is said to shadow each item that was used in its place and is still
   there, or if there's none, just to exist.
 - A failed or incomplete run still watches what it recorded. A deleted test watches nothing, and nor
@@ -33,9 +52,16 @@
   and be reported as unwatched.
 - An empty group isn't the same as a missing one, and a name may be both an item and a group.
 - A group that takes a missed name selects the test, just as an item would.
-- Recording never fails. A bad name, or a listing with a bad member, isn't recorded, and makes the
-  record incomplete. So do two views of one name, whose test still watches that name.
+- Recording never fails. A bad name or pattern, a listing with a bad member, or a search that found
+  a name that's bad or doesn't match, isn't recorded, and makes the record incomplete. The cause
+  quotes the first such member or found name.
+- Two views of one name make a record incomplete, and its test still watches that name. They are:
+  two fingerprints, listings or answers to one question; a miss with a read, a listing or a yes;
+  "not an item" with a read; and "not a group" with a listing. So do two results for one pattern.
+  The later of two fingerprints, listings, answers or results is the one that's kept.
+- A search by pattern is compared only with itself, and not with a read, listing, miss or check.
 - Views of different names aren't compared. A test that lists `g` without `x`, and then reads `g/x`,
   has a complete record. It's always rerun, with a reason such as "x was added to g".
-- A saved run is refused if it lacks a field, or has a name that isn't in its one spelling. Extra
-  fields are ignored.
+- A saved run is refused if it lacks a field, or has a name or a pattern that isn't in its one
+  spelling. But one that lacks all of the fields for checks and searches is taken to be from before
+  they existed, and reads as having none. Extra fields are ignored.

@@ -16,13 +16,15 @@ pub type Reason =
   | incomplete(Gap)
   | empty_record
   | changed(Name)  // An item that it read has another fingerprint.
-  | removed(Name)  // An item that it read is gone.
+  | removed(Name)  // An item that it read or checked for is gone.
   | group_removed(Name)
   | member_added(group: Name, member: Text)
   | member_removed(group: Name, member: Text)
   | group_changed(group: Name, added: Size, removed: Size)  // In place of six or more of those two.
   | appeared(Name)  // Something that it looked for in vain now exists.
   | shadows(name: Name, hidden: Name)  // The same, where it would be found before an item it used.
+  | now_an_item(Name)  // It asked, and was told that this wasn't one.
+  | now_a_group(Name)
 
 pub Reason is Shown {
   fn text(self) -> Text {
@@ -41,6 +43,8 @@ pub Reason is Shown {
         "the group {group} has changed: {added} added, {removed} removed"
       :appeared(name) => "{name} now exists"
       :shadows(name, hidden) => "{name} now shadows {hidden}"
+      :now_an_item(name) => "{name} is now an item"
+      :now_a_group(name) => "{name} is now a group"
     }
   }
 }
@@ -51,12 +55,11 @@ pub spec fn still_stands(run: Run, now: Snapshot) -> Bool {
     and reads_match(run.record, now)
     and listings_match(run.record, now)
     and misses_match(run.record, now)
+    and checks_match(run.record, now)
 }
 
 spec fn is_complete_pass(run: Run) -> Bool {
-  run.verdict == :passed
-    and run.record.gaps.size == 0
-    and run.record.reads.size + run.record.listings.size + run.record.misses.size > 0
+  run.verdict == :passed and run.record.gaps.size == 0 and run.record.observation_count() > 0
 }
 
 spec fn reads_match(record: Record, now: Snapshot) -> Bool {
@@ -75,6 +78,11 @@ spec fn have_same_members(seen: Set<Text>, current: Set<Text>) -> Bool {
 
 spec fn misses_match(record: Record, now: Snapshot) -> Bool {
   every name, _ in record.misses { not now.items.has(name) and not now.groups.has(name) }
+}
+
+spec fn checks_match(record: Record, now: Snapshot) -> Bool {
+  (every name, was_item in record.item_checks { now.items.has(name) == was_item })
+    and every name, was_group in record.group_checks { now.groups.has(name) == was_group }
 }
 
 // This needs saying because equal runs may hold their observations in different orders.
@@ -98,12 +106,15 @@ pub spec fn is_true(reason: Reason, run: Run, now: Snapshot) -> Bool {
     :failed => run.verdict == :failed
     :unfinished => run.verdict == :unfinished
     :incomplete(gap) => run.record.gaps.has(gap)
-    :empty_record => run.record.reads.size + run.record.listings.size + run.record.misses.size == 0
+    :empty_record => run.record.observation_count() == 0
     :changed(item) => run.record.reads.get(item) is some(seen)
       and now.items.get(item) is some(current)
       and current != seen
-    :removed(item) => run.record.reads.has(item) and not now.items.has(item)
-    :group_removed(group) => run.record.listings.has(group) and not now.groups.has(group)
+    :removed(item) => (run.record.reads.has(item) or run.record.item_checks.get(item) == true)
+      and not now.items.has(item)
+    :group_removed(group) => (run.record.listings.has(group)
+        or run.record.group_checks.get(group) == true)
+      and not now.groups.has(group)
     :member_added(group, member) => is_only_in(now.groups, run.record.listings, group, member)
     :member_removed(group, member) => is_only_in(run.record.listings, now.groups, group, member)
     :group_changed(group, added, removed) => run.record.listings.get(group) is some(seen)
@@ -117,6 +128,8 @@ pub spec fn is_true(reason: Reason, run: Run, now: Snapshot) -> Bool {
       and fallbacks.has(hidden)
       and now.items.has(hidden)
       and (now.items.has(name) or now.groups.has(name))
+    :now_an_item(name) => run.record.item_checks.get(name) == false and now.items.has(name)
+    :now_a_group(name) => run.record.group_checks.get(name) == false and now.groups.has(name)
   }
 }
 
@@ -190,6 +203,8 @@ pub fn reasons_to_rerun(run: Run, now: Snapshot) -> List<Reason> {
     prove every item: Name { has_if_due(result, :removed(item), run, now) }
     prove every group: Name { has_if_due(result, :group_removed(group), run, now) }
     prove every name: Name { has_if_due(result, :appeared(name), run, now) }
+    prove every name: Name { has_if_due(result, :now_an_item(name), run, now) }
+    prove every name: Name { has_if_due(result, :now_a_group(name), run, now) }
     prove every name: Name {
       every item: Name { has_if_due(result, :shadows(name, item), run, now) }
     }
@@ -205,7 +220,11 @@ pub fn reasons_to_rerun(run: Run, now: Snapshot) -> List<Reason> {
     prove every group: Name { has_summary_if_due(result, group, run, now) }
   }
 
-  run_reasons(run) + read_reasons(run, now) + listing_reasons(run, now) + miss_reasons(run, now)
+  run_reasons(run)
+    + read_reasons(run, now)
+    + listing_reasons(run, now)
+    + miss_reasons(run, now)
+    + check_reasons(run, now)
 }
 
 pub spec fn has_if_due(reasons: [Reason], reason: Reason, run: Run, now: Snapshot) -> Bool {
@@ -381,4 +400,43 @@ fn appearance_reasons(name: Name, fallbacks: Set<Name>, now: Snapshot) -> List<R
   }
 
   if reasons.is_empty() { [:appeared(name)] } else { reasons }
+}
+
+// If something that's gone was also read or listed, that has already given it a reason.
+fn check_reasons(run: Run, now: Snapshot) -> List<Reason> {
+  claim if checks_match(run.record, now) { result.is_empty() }
+  claim if result.is_empty() and reads_match(run.record, now) and listings_match(run.record, now) {
+    checks_match(run.record, now)
+  }
+
+  claim every reason in result { group_of_members(reason) is none }
+  claim every reason in result { is_due(reason, run, now) }
+  claim every name, _ in run.record.item_checks {
+    has_if_due(result, :now_an_item(name), run, now)
+      and (run.record.reads.has(name) or has_if_due(result, :removed(name), run, now))
+  }
+
+  claim every name, _ in run.record.group_checks {
+    has_if_due(result, :now_a_group(name), run, now)
+      and (run.record.listings.has(name) or has_if_due(result, :group_removed(name), run, now))
+  }
+
+  var reasons = List<Reason>()
+  for name, was_item in run.record.item_checks {
+    if now.items.has(name) {
+      if not was_item { reasons.push(:now_an_item(name)) }
+    } else if was_item and not run.record.reads.has(name) {
+      reasons.push(:removed(name))
+    }
+  }
+
+  for name, was_group in run.record.group_checks {
+    if now.groups.has(name) {
+      if not was_group { reasons.push(:now_a_group(name)) }
+    } else if was_group and not run.record.listings.has(name) {
+      reasons.push(:group_removed(name))
+    }
+  }
+
+  reasons
 }

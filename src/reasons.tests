@@ -200,3 +200,62 @@ test "so is reading or missing the top group" {
   problem = "\"{name}\" isn't a relative path below the top group, without \"..\""
   expect why(run, "a=1") == ["its record is incomplete: {problem}"]
 }
+
+test "a yes stands while the item or the group is there, whatever it holds" {
+  run = passed(record => {
+    record.checked_item("a", true)
+    record.checked_group("g", true)
+  })
+
+  expect why(run, each("a=1 g/", "a=2 a/b=1 g/x=1 g=1")).is_empty()
+  expect why(run, each("", "a/b=1 g=1")) == ["a is gone", "the group g is gone"]
+}
+
+test "a no stands until something of that kind takes the name" {
+  run = passed(record => {
+    record.checked_item("a", false)
+    record.checked_group("g", false)
+  })
+
+  expect why(run, each("", "a/b=1 g=1")).is_empty()
+  expect why(run, each("a=1 g/", "a=1 g/x/y=1")) == ["a is now an item", "g is now a group"]
+}
+
+test "what was checked for and also read or listed is gone just once" {
+  run = passed(record => {
+    record.checked_item("a", true)
+    record.read("a", "1")
+    record.listed("g", [])
+    record.checked_group("g", true)
+  })
+
+  expect why(run, "") == ["a is gone", "the group g is gone"]
+}
+
+test "the top group is always a group" {
+  expect why(passed(record => record.checked_group(".", true)), "").is_empty()
+  expect why(passed(record => record.checked_group(".", false)), "") == [". is now a group"]
+}
+
+test "checks that agree with a record's other views leave it complete" {
+  run = passed(record => {
+    record.read("x", "1")
+    record.missed("y")
+    record.checked_item("x", true)
+    record.checked_group("x", false)
+    record.checked_item("y", false)
+  })
+
+  expect why(run, "x=1").is_empty()
+  expect why(run, "x=1 y=1") == ["y now exists", "y is now an item"]
+}
+
+test "a miss and a yes are two views of one name" {
+  run = passed(record => {
+    record.missed("x")
+    record.checked_group("x", true)
+  })
+
+  expect why(run, "")
+    == ["its record is incomplete: x changed while the test ran", "the group x is gone"]
+}

@@ -19,6 +19,9 @@ pub type Record {
   // Each name that wasn't found, with any items that the test used in its place.
   pub readonly misses: Map<Name, Set<Name>>,
   pub readonly gaps: Set<Gap>,
+  // The answers that it got when it asked whether a name is an item, or whether it's a group.
+  pub readonly item_checks: Map<Name, Bool>,
+  pub readonly group_checks: Map<Name, Bool>,
 }
   claim every pub method { forgets_nothing(old self, self) }
 
@@ -27,10 +30,50 @@ pub type Record {
     if not (old self).hides_conflict() { not @hides_conflict() }
   }
 
-// No field has a default, so that a saved record that has lost one is refused and not trusted.
-pub Record is Json
 pub Run is Json
 pub Gap is Json
+
+// A saved record that has lost a field is refused and not trusted. So no field has a default, and
+// those that older records lack have to be all there or all missing.
+pub data SavedRecord {
+  reads: Map<Name, Fingerprint>,
+  listings: Map<Name, Set<Text>>,
+  misses: Map<Name, Set<Name>>,
+  gaps: Set<Gap>,
+  item_checks: Map<Name, Bool>?,
+  group_checks: Map<Name, Bool>?,
+}
+
+pub SavedRecord is Json { null_is_none = false }
+
+pub Record is StandIn {
+  fn stand_in(self) -> SavedRecord {
+    SavedRecord {
+      reads: @reads,
+      listings: @listings,
+      misses: @misses,
+      gaps: @gaps,
+      item_checks: @item_checks,
+      group_checks: @group_checks,
+    }
+  }
+
+  rejection = "must have both of item_checks and group_checks, or neither"
+
+  fn from_stand_in(take saved: SavedRecord) -> Record? {
+    SavedRecord { reads, listings, misses, gaps, item_checks, group_checks } = take saved
+    if (item_checks is none) != (group_checks is none) { return none }
+
+    Record {
+      reads,
+      listings,
+      misses,
+      gaps,
+      item_checks: item_checks else Map(),
+      group_checks: group_checks else Map(),
+    }
+  }
+}
 
 // Why a record can't be trusted to hold all that the test depends on.
 pub type Gap =
@@ -53,10 +96,17 @@ pub Gap is Shown {
 pub fn Record.new() -> Record {
   claim result.is_empty() and not result.has_gap()
 
-  Record { reads: Map(), listings: Map(), misses: Map(), gaps: Set() }
+  Record {
+    reads: Map(),
+    listings: Map(),
+    misses: Map(),
+    gaps: Set(),
+    item_checks: Map(),
+    group_checks: Map(),
+  }
 }
 
-// Records that the test read an item, or only checked that it was there.
+// Records that the test read an item.
 pub fn Record.read(edit self, name: Str, fingerprint: Str) {
   claim if Name.parse_below_top(name) is some(item) {
     @reads.get(item) == fingerprint
@@ -69,14 +119,14 @@ pub fn Record.read(edit self, name: Str, fingerprint: Str) {
     Name.parse_below_top(name) == item or @reads.get(item) == (old @reads).get(item)
   }
 
-  claim identical(@listings, old @listings) and identical(@misses, old @misses)
+  claim identical(self, Record { ..old self, reads: @reads, gaps: @gaps })
 
   item = Name.parse_below_top(name) else {
     @gaps.add(:bad_name(name))
     return
   }
 
-  if @misses.has(item) or (@reads.get(item) is some(earlier) and earlier != fingerprint) {
+  if @saw_no_item(item) or (@reads.get(item) is some(earlier) and earlier != fingerprint) {
     @gaps.add(:changed_during_run(item))
   }
 
@@ -96,7 +146,7 @@ pub fn Record.listed(edit self, name: Str, members: [Text]) {
     Name.parse(name) == group or @listings.get(group) == (old @listings).get(group)
   }
 
-  claim identical(@reads, old @reads) and identical(@misses, old @misses)
+  claim identical(self, Record { ..old self, listings: @listings, gaps: @gaps })
 
   group = Name.parse(name) else {
     @gaps.add(:bad_name(name))
@@ -109,7 +159,7 @@ pub fn Record.listed(edit self, name: Str, members: [Text]) {
   }
 
   seen = Set.of(members)
-  if @misses.has(group) or (@listings.get(group) is some(earlier) and earlier != seen) {
+  if @saw_no_group(group) or (@listings.get(group) is some(earlier) and earlier != seen) {
     @gaps.add(:changed_during_run(group))
   }
 
@@ -130,14 +180,14 @@ pub fn Record.missed(edit self, name: Str) {
     }
   }
 
-  claim identical(@reads, old @reads) and identical(@listings, old @listings)
+  claim identical(self, Record { ..old self, misses: @misses, gaps: @gaps })
 
   missing = Name.parse_below_top(name) else {
     @gaps.add(:bad_name(name))
     return
   }
 
-  if @reads.has(missing) or @listings.has(missing) { @gaps.add(:changed_during_run(missing)) }
+  if @saw_item(missing) or @saw_group(missing) { @gaps.add(:changed_during_run(missing)) }
   if not @misses.has(missing) { @misses[missing] = Set() }
 }
 
@@ -175,7 +225,7 @@ pub fn Record.searched(edit self, tried: [Text], found: Str, fingerprint: Str) {
     }
   }
 
-  claim identical(@listings, old @listings)
+  claim identical(self, Record { ..old self, reads: @reads, misses: @misses, gaps: @gaps })
 
   @read(found, fingerprint)
   fallback = Name.parse_below_top(found)
@@ -187,6 +237,58 @@ pub fn Record.searched(edit self, tried: [Text], found: Str, fingerprint: Str) {
   }
 }
 
+// Records that the test asked whether a name is an item, and the answer. The item's contents don't
+// matter, and nor does a group of that name.
+pub fn Record.checked_item(edit self, name: Str, is_item: Bool) {
+  claim if Name.parse_below_top(name) is some(item) {
+    @item_checks.get(item) == is_item
+  } else {
+    @has_gap()
+  }
+
+  claim @has_gap() == ((old self).has_gap() or not (old self).can_check_item(name, is_item))
+  claim every item: Name {
+    Name.parse_below_top(name) == item or @item_checks.get(item) == (old @item_checks).get(item)
+  }
+
+  claim identical(self, Record { ..old self, item_checks: @item_checks, gaps: @gaps })
+
+  item = Name.parse_below_top(name) else {
+    @gaps.add(:bad_name(name))
+    return
+  }
+
+  saw_otherwise = if is_item { @saw_no_item(item) } else { @saw_item(item) }
+  if saw_otherwise { @gaps.add(:changed_during_run(item)) }
+  @item_checks[item] = is_item
+}
+
+// Records that the test asked whether a name is a group, and the answer. The group's members don't
+// matter, and nor does an item of that name.
+pub fn Record.checked_group(edit self, name: Str, is_group: Bool) {
+  claim if Name.parse(name) is some(group) {
+    @group_checks.get(group) == is_group
+  } else {
+    @has_gap()
+  }
+
+  claim @has_gap() == ((old self).has_gap() or not (old self).can_check_group(name, is_group))
+  claim every group: Name {
+    Name.parse(name) == group or @group_checks.get(group) == (old @group_checks).get(group)
+  }
+
+  claim identical(self, Record { ..old self, group_checks: @group_checks, gaps: @gaps })
+
+  group = Name.parse(name) else {
+    @gaps.add(:bad_name(name))
+    return
+  }
+
+  saw_otherwise = if is_group { @saw_no_group(group) } else { @saw_group(group) }
+  if saw_otherwise { @gaps.add(:changed_during_run(group)) }
+  @group_checks[group] = is_group
+}
+
 // Records that the test depends on something that wasn't traced, such as the network or the clock.
 pub fn Record.mark_incomplete(edit self, why: Str) {
   claim @has_gap() and @gaps.has(:reported(why))
@@ -196,16 +298,40 @@ pub fn Record.mark_incomplete(edit self, why: Str) {
 }
 
 pub fn Record.is_empty(self) -> Bool {
-  claim result == (@reads.size + @listings.size + @misses.size == 0)
+  claim result == (@observation_count() == 0)
 
-  @reads.is_empty() and @listings.is_empty() and @misses.is_empty()
+  @reads.is_empty()
+    and @listings.is_empty()
+    and @misses.is_empty()
+    and @item_checks.is_empty()
+    and @group_checks.is_empty()
+}
+
+fn Record.saw_item(self, name: Name) -> Bool { @reads.has(name) or @item_checks.get(name) == true }
+
+fn Record.saw_no_item(self, name: Name) -> Bool {
+  @misses.has(name) or @item_checks.get(name) == false
+}
+
+fn Record.saw_group(self, name: Name) -> Bool {
+  @listings.has(name) or @group_checks.get(name) == true
+}
+
+fn Record.saw_no_group(self, name: Name) -> Bool {
+  @misses.has(name) or @group_checks.get(name) == false
+}
+
+pub spec fn Record.observation_count(self) -> Int {
+  @reads.size + @listings.size + @misses.size + @item_checks.size + @group_checks.size
 }
 
 pub spec fn Record.has_gap(self) -> Bool { @gaps.size > 0 }
 
 // Whether it passes as complete, though it says that some name both was and wasn't there.
 spec fn Record.hides_conflict(self) -> Bool {
-  not @has_gap() and any name, _ in @misses { @reads.has(name) or @listings.has(name) }
+  not @has_gap() and any name: Name {
+    (@saw_item(name) and @saw_no_item(name)) or (@saw_group(name) and @saw_no_group(name))
+  }
 }
 
 // Whether a search missed one name, and then read the other.
@@ -217,6 +343,7 @@ pub spec fn Record.used_instead(self, missing: Name, item: Name) -> Bool {
 spec fn Record.can_read(self, name: Str, fingerprint: Str) -> Bool {
   Name.parse_below_top(name) is some(item)
     and not @misses.has(item)
+    and @item_checks.get(item) != false
     and (not @reads.has(item) or @reads.get(item) == fingerprint)
 }
 
@@ -224,6 +351,7 @@ spec fn Record.can_list(self, name: Str, members: [Text]) -> Bool {
   Name.parse(name) is some(group)
     and members.all(could_be_member)
     and not @misses.has(group)
+    and @group_checks.get(group) != false
     and (not @listings.has(group) or @listings.get(group) == Set.of(members))
 }
 
@@ -231,6 +359,20 @@ spec fn Record.can_miss(self, name: Str) -> Bool {
   Name.parse_below_top(name) is some(missing)
     and not @reads.has(missing)
     and not @listings.has(missing)
+    and @item_checks.get(missing) != true
+    and @group_checks.get(missing) != true
+}
+
+spec fn Record.can_check_item(self, name: Str, is_item: Bool) -> Bool {
+  Name.parse_below_top(name) is some(item)
+    and (not @item_checks.has(item) or @item_checks.get(item) == is_item)
+    and if is_item { not @misses.has(item) } else { not @reads.has(item) }
+}
+
+spec fn Record.can_check_group(self, name: Str, is_group: Bool) -> Bool {
+  Name.parse(name) is some(group)
+    and (not @group_checks.has(group) or @group_checks.get(group) == is_group)
+    and if is_group { not @misses.has(group) } else { not @listings.has(group) }
 }
 
 spec fn is_among(name: Name, spellings: [Text]) -> Bool {
@@ -244,5 +386,7 @@ pub spec fn forgets_nothing(earlier: Record, later: Record) -> Bool {
     and (later.has_gap()
       or (not earlier.has_gap()
         and (every item, seen in earlier.reads { later.reads.get(item) == seen })
-        and every group, seen in earlier.listings { later.listings.get(group) == seen }))
+        and (every group, seen in earlier.listings { later.listings.get(group) == seen })
+        and (every item, seen in earlier.item_checks { later.item_checks.get(item) == seen })
+        and every group, seen in earlier.group_checks { later.group_checks.get(group) == seen }))
 }

@@ -51,11 +51,13 @@ test "a search keeps what it missed, and what it used instead" {
 
 test "a bad name leaves a gap, wherever it's given" {
   var record = Record()
-  match each(0..5) {
+  match each(0..7) {
     0 => record.read("../a", "1")
     1 => record.listed("../a", [])
     2 => record.missed("../a")
     3 => record.searched(["../a"], "b", "1")
+    4 => record.checked_item("../a", each(false, true))
+    5 => record.checked_group("../a", each(false, true))
     else => record.searched(["b"], "../a", "1")
   }
 
@@ -81,4 +83,47 @@ test "each gap keeps those before it, and a search goes on past a bad name" {
     :changed_during_run("b"),
     :reported("used the clock"),
   ]
+}
+
+type View = was_read | listed | missed | tried | item(Bool) | group(Bool)
+
+fn Record.saw(edit self, name: Str, view: View) {
+  match view {
+    :was_read => @read(name, "1")
+    :listed => @listed(name, [])
+    :missed => @missed(name)
+    :tried => @searched([name], "other", "1")
+    :item(answer) => @checked_item(name, answer)
+    :group(answer) => @checked_group(name, answer)
+  }
+}
+
+test "a check clashes with just these views of its name, in either order" {
+  clashes: List<(View, View)> = [
+    (:item(true), :item(false)),
+    (:group(true), :group(false)),
+    (:item(true), :missed),
+    (:item(true), :tried),
+    (:group(true), :missed),
+    (:group(true), :tried),
+    (:item(false), :was_read),
+    (:group(false), :listed),
+  ]
+
+  checks: List<View> = [:item(true), :item(false), :group(true), :group(false)]
+  others: List<View> = [:was_read, :listed, :missed, :tried]
+  (check, other) = (each(checks), each(checks + others))
+  var record = Record()
+  for view in each([check, other], [other, check]) { record.saw(each("x", "./x/"), view) }
+  if clashes.has((check, other)) or clashes.has((other, check)) {
+    expect record.gaps.keys() == [:changed_during_run("x")]
+  } else {
+    expect record.gaps.is_empty()
+  }
+}
+
+test "the top group is a bad name for an item, whatever the answer" {
+  var record = Record()
+  record.checked_item(".", each(false, true))
+  expect record.gaps.keys() == [:bad_name(".")] and record.is_empty()
 }

@@ -2,13 +2,18 @@ import json
 import rerun { Record, Run, Snapshot, Verdict }
 import ../src/helpers { passed, snapshot_of }
 
-const saved_run = `{"verdict":"passed","record":{"reads":{"b":"1"},"listings":{"g":["x","y/"]},"misses":{"a":["b"]},"gaps":[{"reported":"no trace"}]}}`
+const saved_run = `{"verdict":"passed","record":{"reads":{"b":"1"},"listings":{"g":["x","y/"]},"misses":{"a":["b"]},"gaps":[{"reported":"no trace"}],"item_checks":{"i":true},"group_checks":{"j":false}}}`
+
+// As it was saved before records had checks or searches by pattern.
+const older_run = `{"verdict":"passed","record":{"reads":{"a":"1"},"listings":{"g":["x"]},"misses":{"m":[]},"gaps":[]}}`
 
 test "a run is saved in a stable form, and reads back the same" {
   run = passed(record => {
     record.searched(["a"], "b", "1")
     record.listed("g", ["x", "y/"])
     record.mark_incomplete("no trace")
+    record.checked_item("i", true)
+    record.checked_group("j", false)
   })
 
   expect json.encode(run) == saved_run
@@ -48,6 +53,8 @@ type Call =
   | listed(Spelling, List<Text>)
   | missed(Spelling)
   | searched(List<Spelling>, Spelling, Text)
+  | checked_item(Spelling, Bool)
+  | checked_group(Spelling, Bool)
   | mark_incomplete(Text)
 
 test "any run reads back the same" (calls: List<Call>, verdict: Verdict) {
@@ -59,6 +66,8 @@ test "any run reads back the same" (calls: List<Call>, verdict: Verdict) {
       :missed(name) => record.missed(name.written())
       :searched(tried, found, fingerprint) =>
         record.searched(tried.map(name => name.written()), found.written(), fingerprint)
+      :checked_item(name, answer) => record.checked_item(name.written(), answer)
+      :checked_group(name, answer) => record.checked_group(name.written(), answer)
       :mark_incomplete(why) => record.mark_incomplete(why)
     }
   }
@@ -70,8 +79,22 @@ test "any run reads back the same" (calls: List<Call>, verdict: Verdict) {
 }
 
 test "a saved run that has lost a field is refused" {
-  field = each("verdict", "record", "reads", "listings", "misses", "gaps")
+  field =
+    each("verdict", "record", "reads", "listings", "misses", "gaps", "item_checks", "group_checks")
   expect json.try_decode<Run>(saved_run.replace(field, "other")) is none
+}
+
+test "an older run still reads, and is judged as it was" {
+  runs = Map.of_pairs([(Text("t"), json.decode<Run>(older_run))])
+  before = snapshot_of("a=1 g/x=1")
+  expect rerun.plan(["t"], runs, before, before).skipped == ["t"]
+  expect rerun.plan(["t"], runs, before, snapshot_of("a=1 g/x=1 m=1")).reruns["t"]
+    == [:appeared("m")]
+}
+
+test "an older run that has lost a field is still refused" {
+  field = each("verdict", "record", "reads", "listings", "misses", "gaps")
+  expect json.try_decode<Run>(older_run.replace(field, "other")) is none
 }
 
 test "a saved run that's cut short is refused" {

@@ -30,7 +30,7 @@ pub data Plan {
   reruns: Map<Text, List<Reason>>,
   // The tests whose passes still stand.
   skipped: List<Text>,
-  // The changed items that no test watches. A listing watches only its direct members come and go.
+  // The changed items that no test watches. Only a read or a miss watches an edit.
   unwatched: Map<Name, Change>,
 }
 
@@ -150,6 +150,12 @@ fn watched_by(tests: [Text], runs: Map<Text, Run>) -> changes.Watched {
   claim every item: Name {
     result.misses.has(item)
       == (any name in tests { runs.get(name) is some(run) and run.record.misses.has(item) })
+  }
+
+  claim every item: Name {
+    result.item_checks.has(item) == (any name in tests {
+      runs.get(name) is some(run) and run.record.item_checks.has(item)
+    })
   }
 
   var watched = changes.Watched()

@@ -1,3 +1,4 @@
+import json
 import ./src/helpers { passed, snapshot_of }
 
 fn reader_of(item: Str, fingerprint: Str) -> Run {
@@ -79,4 +80,30 @@ test "a miss watches only that very name, though anything inside it selects the 
 test "two tests can't share a name" {
   expect plan(["a", "b", "a"], Map(), Snapshot(), Snapshot()) fails DuplicateTest { name: "a" }
   expect "{DuplicateTest { name: "a" }}" == `two tests are named "a"`
+}
+
+// Plans one test, and says why it's rerun and what's reported. There are no reasons if it's
+// skipped.
+fn outcome(run: Run, before: Str, now: Str) -> (List<Text>, List<Text>) {
+  runs: Map<Text, Run> = Map.of_pairs([("t", run)])
+  result = plan(["t"], runs, snapshot_of(before), snapshot_of(now))
+  (if result.skipped == ["t"] { [] } else { why(result, "t") }, report(result))
+}
+
+// Has the test that calls this run twice, once with a run that was saved and read back.
+fn fresh_or_saved(run: Run) -> Run { each(run, json.decode<Run>(json.encode(run))) }
+
+test "checks stand while their answers do, and watch only an item's coming and going" {
+  run = fresh_or_saved(passed(record => {
+    record.checked_item("data/big.bin", true)
+    record.checked_group("data", true)
+    record.checked_item("foo", false)
+  }))
+
+  before = "data/big.bin=1 foo/x=1"
+  expect outcome(run, before, before) == ([], [])
+  expect outcome(run, before, "data/big.bin=2 foo/x=1 data/new=1")
+    == ([], ["data/big.bin edited", "data/new created"])
+  expect outcome(run, before, "foo/x=1") == (["data/big.bin is gone", "the group data is gone"], [])
+  expect outcome(run, before, "data/big.bin=1 foo=1") == (["foo is now an item"], ["foo/x removed"])
 }

@@ -13,20 +13,25 @@ pub type Watched {
   pub readonly reads: Set<Name>,
   pub readonly listings: Set<Name>,
   pub readonly misses: Set<Name>,
+  pub readonly item_checks: Set<Name>,
 }
 
-pub fn Watched.new() -> Watched { Watched { reads: Set(), listings: Set(), misses: Set() } }
+pub fn Watched.new() -> Watched {
+  Watched { reads: Set(), listings: Set(), misses: Set(), item_checks: Set() }
+}
 
 pub fn Watched.add(edit self, record: Record) {
   claim every name: Name {
     @reads.has(name) == ((old @reads).has(name) or record.reads.has(name))
       and @listings.has(name) == ((old @listings).has(name) or record.listings.has(name))
       and @misses.has(name) == ((old @misses).has(name) or record.misses.has(name))
+      and @item_checks.has(name) == ((old @item_checks).has(name) or record.item_checks.has(name))
   }
 
   add_keys(edit @reads, record.reads)
   add_keys(edit @listings, record.listings)
   add_keys(edit @misses, record.misses)
+  add_keys(edit @item_checks, record.item_checks)
 }
 
 fn add_keys<V>(edit known: Set<Name>, observed: Map<Name, V>) {
@@ -49,11 +54,12 @@ pub spec fn change_of(item: Name, before: Snapshot, now: Snapshot) -> Change? {
 }
 
 // The rule for whether one run watches a change. A listing shows the names of direct members, so it
-// doesn't watch an edit, or anything further down.
+// doesn't watch an edit, or anything further down. A check doesn't watch an edit either.
 pub spec fn watches(record: Record, item: Name, change: Change) -> Bool {
   record.reads.has(item)
     or record.misses.has(item)
-    or (change is :created | :removed and record.listings.has(item.parent()))
+    or (change is :created | :removed
+      and (record.listings.has(item.parent()) or record.item_checks.has(item)))
 }
 
 pub fn unwatched_changes(watched: Watched, before: Snapshot, now: Snapshot) -> Map<Name, Change> {
@@ -108,7 +114,9 @@ fn changes(before: Snapshot, now: Snapshot) -> Map<Name, Change> {
 
 // The same rule as `watches`, for all of the runs at once.
 pub fn Watched.covers(self, item: Name, change: Change) -> Bool {
-  @reads.has(item) or @misses.has(item) or (change != :edited and @listings.has(item.parent()))
+  @reads.has(item)
+    or @misses.has(item)
+    or (change != :edited and (@listings.has(item.parent()) or @item_checks.has(item)))
 }
 
 // Watching is for real: a run that watches a change can't stand both before it and after.

@@ -39,3 +39,18 @@ test "a listing of a group that came or went watches only the items directly in 
   expect unwatched(before, now, record => record.listed("g", ["a", "x/"])) == ["g/x/a {change}"]
   expect unwatched(before, now, record => record.listed("g/other", [])).size == 2
 }
+
+test "asking whether a name is an item watches it come and go, but not its contents" {
+  answer = each(false, true)
+  found = unwatched("a=1 b=1", "a=2 c=1", record => {
+    for name in ["a", "b", "c"] { record.checked_item(name, answer) }
+  })
+
+  expect found == ["a edited"]
+}
+
+test "asking whether it's a group watches no item" {
+  answer = each(false, true)
+  expect unwatched("", "g=1 g/a=1", record => record.checked_group("g", answer))
+    == ["g created", "g/a created"]
+}

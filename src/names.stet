@@ -142,3 +142,27 @@ pub proof fn members_differ(name: Name) {
     }
   }
 }
+
+// An item or a group, as a search by pattern finds it.
+pub type Entry = item(Name) | group(Name)
+
+pub Entry is Shown {
+  fn text(self) -> Text {
+    match self {
+      :item(name) => "{name}"
+      :group(name) => "{name}/"
+    }
+  }
+}
+
+// Reads a name below the top group, which is a group's if it ends with a slash.
+pub fn Entry.parse(text: Str) -> Entry? {
+  name = try Name.parse_below_top(text)
+  if text.ends_with("/") { :group(name) } else { :item(name) }
+}
+
+pub fn Entry.name(self) -> read Name {
+  match self {
+    :item(name) | :group(name) => name
+  }
+}

@@ -1,13 +1,9 @@
 // Why one test's last verdict no longer stands.
 
-part proofs/reasons
-
+import ./differences { compare, count_only_in, is_big_change }
 import ./names { Name }
 import ./record { Gap, Record, Run }
 import ./snapshot { Snapshot }
-
-// A bigger change to a group is summed up, since its reasons would be too many to read or to store.
-const max_member_reasons = 5
 
 pub type Reason =
   | new_test
@@ -149,10 +145,6 @@ spec fn is_only_in(
     and not those.has(member)
 }
 
-spec fn count_only_in(these: Set<Text>, those: Set<Text>) -> Int {
-  these.keys().count(member => not those.has(member))
-}
-
 // A test gets each reason that's true, except that a change to a group's members is either summed
 // up or given member by member, and never both.
 pub spec fn is_due(reason: Reason, run: Run, now: Snapshot) -> Bool {
@@ -168,10 +160,6 @@ spec fn has_big_change(group: Name, run: Run, now: Snapshot) -> Bool {
   run.record.listings.get(group) is some(seen)
     and now.groups.get(group) is some(current)
     and is_big_change(seen, current)
-}
-
-spec fn is_big_change(seen: Set<Text>, current: Set<Text>) -> Bool {
-  count_only_in(current, seen) + count_only_in(seen, current) >= 6
 }
 
 // Whether there are at most five reasons about the members of any one group.
@@ -346,19 +334,11 @@ fn member_reasons(group: Name, seen: Set<Text>, current: Set<Text>) -> List<Reas
     current.has(member) or result.has(:member_removed(group, member))
   }
 
-  // New members are counted without visiting them, or a plan would take tests times members.
-  went = seen.difference(current)
-  removed = went.size
-  added = current.size - (seen.size - removed)
-  proof shared_counts_agree(seen, current)
-  prove removed == count_only_in(seen, current)
-  prove added == count_only_in(current, seen)
-  prove (added + removed == 0) == have_same_members(seen, current)
-  if added + removed == 0 { return [] }
-  if added + removed > max_member_reasons { return [:group_changed(group, added, removed)] }
-
-  current.difference(seen).map(member => Reason.member_added(group, member))
-    + went.map(member => Reason.member_removed(group, member))
+  match compare(seen, current) {
+    :few(added, removed) => added.map(member => Reason.member_added(group, member))
+      + removed.map(member => Reason.member_removed(group, member))
+    :many(added, removed) => [:group_changed(group, added, removed)]
+  }
 }
 
 fn miss_reasons(run: Run, now: Snapshot) -> List<Reason> {

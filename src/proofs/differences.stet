@@ -1,16 +1,16 @@
-// Lemmas about counting a group's members.
+// Lemmas about counting the members of two sets.
 
-part of reasons
+part of differences
 
 // The members that two sets share come to the same number, whichever set they're counted in.
-proof fn shared_counts_agree(one: Set<Text>, other: Set<Text>) {
+proof fn shared_counts_agree<T: Key + Copy>(one: Set<T>, other: Set<T>) {
   claim one.size - count_only_in(one, other) == other.size - count_only_in(other, one)
 
   shares_no_more(one, other)
   shares_no_more(other, one)  // Neither count is more than the other, so they're equal.
 }
 
-proof fn shares_no_more(one: Set<Text>, other: Set<Text>) {
+proof fn shares_no_more<T: Key + Copy>(one: Set<T>, other: Set<T>) {
   claim one.size - count_only_in(one, other) <= other.size - count_only_in(other, one)
 
   spec these = one.keys().filter(member => other.has(member))

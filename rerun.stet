@@ -9,11 +9,15 @@ must terminate
 
 import ./src/changes
 import ./src/names
+import ./src/patterns
 import ./src/reasons
 import ./src/record
+import ./src/search
 import ./src/snapshot
 
 pub type Name = names.Name
+pub type Entry = names.Entry
+pub type Pattern = patterns.Pattern
 pub type Fingerprint = snapshot.Fingerprint
 pub type Snapshot = snapshot.Snapshot
 pub type SnapshotError = snapshot.SnapshotError
@@ -64,7 +68,8 @@ pub fn plan(tests: [Text], runs: Map<Text, Run>, before: Snapshot, now: Snapshot
     every name, why in result.reruns { tests.has(name) and is_justified(why, runs.get(name), now) }
   }
 
-  // However much a group has changed, no test gets more than five reasons about its members.
+  // However much has changed, no test gets more than five reasons about one group's members or one
+  // pattern's matches.
   claim if succeeds {
     every _, why in result.reruns { reasons.is_brief(why) }
   }
@@ -96,17 +101,20 @@ pub fn plan(tests: [Text], runs: Map<Text, Run>, before: Snapshot, now: Snapshot
 
   check_distinct(tests)
 
+  // Each pattern is searched by just once, however many tests share it.
+  watched = watched_by(tests, runs)
+  matches = search.search(watched.patterns, now)
+
   var reruns = Map<Text, List<Reason>>(), skipped = List<Text>()
   for name in tests {
     why: List<Reason> = match runs.get(name) {
       none => [:new_test]
-      some(run) => reasons.reasons_to_rerun(run, now)
+      some(run) => reasons.reasons_to_rerun(run, now, matches)
     }
 
     if why.is_empty() { skipped.push(name) } else { reruns[name] = why }
   }
 
-  watched = watched_by(tests, runs)
   prove every item: Name {
     every change: Change {
       watched.covers(item, change) == is_watched(item, change, tests, runs)
@@ -155,6 +163,12 @@ fn watched_by(tests: [Text], runs: Map<Text, Run>) -> changes.Watched {
   claim every item: Name {
     result.item_checks.has(item) == (any name in tests {
       runs.get(name) is some(run) and run.record.item_checks.has(item)
+    })
+  }
+
+  claim every pattern: Pattern {
+    result.patterns.has(pattern) == (any name in tests {
+      runs.get(name) is some(run) and run.record.searches.has(pattern)
     })
   }
 

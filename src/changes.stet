@@ -1,23 +1,25 @@
 // The items that differ between two snapshots, and whether any test watches them.
 
 import ./names { Name }
+import ./patterns { Pattern }
 import ./reasons { still_stands }
 import ./record { Record, Run }
 import ./snapshot { Snapshot, listing_shows }
 
 pub type Change = created | edited | removed
 
-// Every name that some test observed, so that a change can be looked up once and not in each
+// Every name and pattern that some test observed, so that each is looked up once and not for each
 // record.
 pub type Watched {
   pub readonly reads: Set<Name>,
   pub readonly listings: Set<Name>,
   pub readonly misses: Set<Name>,
   pub readonly item_checks: Set<Name>,
+  pub readonly patterns: Set<Pattern>,
 }
 
 pub fn Watched.new() -> Watched {
-  Watched { reads: Set(), listings: Set(), misses: Set(), item_checks: Set() }
+  Watched { reads: Set(), listings: Set(), misses: Set(), item_checks: Set(), patterns: Set() }
 }
 
 pub fn Watched.add(edit self, record: Record) {
@@ -28,15 +30,20 @@ pub fn Watched.add(edit self, record: Record) {
       and @item_checks.has(name) == ((old @item_checks).has(name) or record.item_checks.has(name))
   }
 
+  claim every pattern: Pattern {
+    @patterns.has(pattern) == ((old @patterns).has(pattern) or record.searches.has(pattern))
+  }
+
   add_keys(edit @reads, record.reads)
   add_keys(edit @listings, record.listings)
   add_keys(edit @misses, record.misses)
   add_keys(edit @item_checks, record.item_checks)
+  add_keys(edit @patterns, record.searches)
 }
 
-fn add_keys<V>(edit known: Set<Name>, observed: Map<Name, V>) {
-  claim every name: Name {
-    known.has(name) == ((old known).has(name) or observed.has(name))
+fn add_keys<K: Key + Copy + Owned, V>(edit known: Set<K>, observed: Map<K, V>) {
+  claim every key: K {
+    known.has(key) == ((old known).has(key) or observed.has(key))
   }
 
   for key, _ in observed { known.add(key) }

@@ -3,6 +3,8 @@
 
 part proofs/names
 
+import json { Json }
+
 // A name has only one spelling. Otherwise a test that missed "./a" wouldn't notice a new "a".
 pub type Name = distinct Text where is_canonical(it)
 
@@ -145,6 +147,8 @@ pub proof fn members_differ(name: Name) {
 
 // An item or a group, as a search by pattern finds it.
 pub type Entry = item(Name) | group(Name)
+
+pub Entry is Json
 
 pub Entry is Shown {
   fn text(self) -> Text {

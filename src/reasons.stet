@@ -1,8 +1,10 @@
 // Why one test's last verdict no longer stands.
 
 import ./differences { compare, count_only_in, is_big_change }
-import ./names { Name }
+import ./names { Entry, Name }
+import ./patterns { Pattern }
 import ./record { Gap, Record, Run }
+import ./search { Matches, finds, is_result }
 import ./snapshot { Snapshot }
 
 pub type Reason =
@@ -21,6 +23,9 @@ pub type Reason =
   | shadows(name: Name, hidden: Name)  // The same, where it would be found before an item it used.
   | now_an_item(Name)  // It asked, and was told that this wasn't one.
   | now_a_group(Name)
+  | match_added(pattern: Pattern, entry: Entry)
+  | match_removed(pattern: Pattern, entry: Entry)
+  | matches_changed(pattern: Pattern, added: Size, removed: Size)  // In place of six or more.
 
 pub Reason is Shown {
   fn text(self) -> Text {
@@ -41,6 +46,10 @@ pub Reason is Shown {
       :shadows(name, hidden) => "{name} now shadows {hidden}"
       :now_an_item(name) => "{name} is now an item"
       :now_a_group(name) => "{name} is now a group"
+      :match_added(pattern, entry) => "{entry} now matches {pattern}"
+      :match_removed(pattern, entry) => "{entry} no longer matches {pattern}"
+      :matches_changed(pattern, added, removed) =>
+        "the matches of {pattern} have changed: {added} added, {removed} removed"
     }
   }
 }
@@ -52,6 +61,7 @@ pub spec fn still_stands(run: Run, now: Snapshot) -> Bool {
     and listings_match(run.record, now)
     and misses_match(run.record, now)
     and checks_match(run.record, now)
+    and searches_match(run.record, now)
 }
 
 spec fn is_complete_pass(run: Run) -> Bool {
@@ -79,6 +89,10 @@ spec fn misses_match(record: Record, now: Snapshot) -> Bool {
 spec fn checks_match(record: Record, now: Snapshot) -> Bool {
   (every name, was_item in record.item_checks { now.items.has(name) == was_item })
     and every name, was_group in record.group_checks { now.groups.has(name) == was_group }
+}
+
+spec fn searches_match(record: Record, now: Snapshot) -> Bool {
+  every pattern, seen in record.searches { is_result(seen, pattern, now) }
 }
 
 // This needs saying because equal runs may hold their observations in different orders.
@@ -126,7 +140,24 @@ pub spec fn is_true(reason: Reason, run: Run, now: Snapshot) -> Bool {
       and (now.items.has(name) or now.groups.has(name))
     :now_an_item(name) => run.record.item_checks.get(name) == false and now.items.has(name)
     :now_a_group(name) => run.record.group_checks.get(name) == false and now.groups.has(name)
+    :match_added(pattern, entry) => run.record.searches.get(pattern) is some(seen)
+      and finds(pattern, entry, now)
+      and not seen.has(entry)
+    :match_removed(pattern, entry) => run.record.searches.get(pattern) is some(seen)
+      and seen.has(entry)
+      and not finds(pattern, entry, now)
+    :matches_changed(pattern, added, removed) => run.record.searches.get(pattern) is some(seen)
+      and added == count_new_matches(pattern, seen, now)
+      and removed == count_lost_matches(pattern, seen, now)
   }
+}
+
+spec fn count_new_matches(pattern: Pattern, seen: Set<Entry>, now: Snapshot) -> Int {
+  now.entry_list().count(entry => finds(pattern, entry, now) and not seen.has(entry))
+}
+
+spec fn count_lost_matches(pattern: Pattern, seen: Set<Entry>, now: Snapshot) -> Int {
+  seen.keys().count(entry => not finds(pattern, entry, now))
 }
 
 spec fn are_all_gone(items: Set<Name>, now: Snapshot) -> Bool {
@@ -145,13 +176,15 @@ spec fn is_only_in(
     and not those.has(member)
 }
 
-// A test gets each reason that's true, except that a change to a group's members is either summed
-// up or given member by member, and never both.
+// A test gets each reason that's true, except that a change to a group's members, or to a pattern's
+// matches, is either summed up or given one by one, and never both.
 pub spec fn is_due(reason: Reason, run: Run, now: Snapshot) -> Bool {
   opaque
   is_true(reason, run, now) and match reason {
     :member_added(group, _) | :member_removed(group, _) => not has_big_change(group, run, now)
     :group_changed(group, _, _) => has_big_change(group, run, now)
+    :match_added(pattern, _) | :match_removed(pattern, _) => not has_many_changes(pattern, run, now)
+    :matches_changed(pattern, _, _) => has_many_changes(pattern, run, now)
     else => true
   }
 }
@@ -162,26 +195,44 @@ spec fn has_big_change(group: Name, run: Run, now: Snapshot) -> Bool {
     and is_big_change(seen, current)
 }
 
-// Whether there are at most five reasons about the members of any one group.
+spec fn has_many_changes(pattern: Pattern, run: Run, now: Snapshot) -> Bool {
+  run.record.searches.get(pattern) is some(seen)
+    and count_new_matches(pattern, seen, now) + count_lost_matches(pattern, seen, now) >= 6
+}
+
+// Whether there are at most five reasons about the members of any one group, or about the matches
+// of any one pattern.
 pub spec fn is_brief(reasons: [Reason]) -> Bool {
   opaque
-  every group: Name { count_about_members(reasons, group) <= 5 }
+  every topic: Topic { count_about(reasons, topic) <= 5 }
 }
 
-spec fn count_about_members(reasons: [Reason], group: Name) -> Int {
-  reasons.count(reason => group_of_members(reason) == group)
+type Topic = members(Name) | matches(Pattern)
+
+spec fn count_about(reasons: [Reason], topic: Topic) -> Int {
+  reasons.count(reason => topic_of(reason) == topic)
 }
 
-// The group whose members a reason is about, if any.
-spec fn group_of_members(reason: Reason) -> Name? {
+spec fn topic_of(reason: Reason) -> Topic? {
   match reason {
-    :member_added(group, _) | :member_removed(group, _) | :group_changed(group, _, _) => group
+    :member_added(group, _) | :member_removed(group, _) | :group_changed(group, _, _) =>
+      :members(group)
+    :match_added(pattern, _) | :match_removed(pattern, _) | :matches_changed(pattern, _, _) =>
+      :matches(pattern)
     else => none
   }
 }
 
+// Whether `current` says what each of the record's searches would find now.
+pub spec fn answers_searches(current: Matches, record: Record, now: Snapshot) -> Bool {
+  every pattern, _ in record.searches {
+    current.get(pattern) is some(found) and is_result(found, pattern, now)
+  }
+}
+
 // Returns every reason that a test is due, and none if its verdict still stands.
-pub fn reasons_to_rerun(run: Run, now: Snapshot) -> List<Reason> {
+pub fn reasons_to_rerun(run: Run, now: Snapshot, current: Matches) -> List<Reason> {
+  proved require answers_searches(current, run.record, now)
   claim result.is_empty() == still_stands(run, now)
   claim is_brief(result)
   claim every reason in result { is_due(reason, run, now) }
@@ -206,6 +257,7 @@ pub fn reasons_to_rerun(run: Run, now: Snapshot) -> List<Reason> {
     }
 
     prove every group: Name { has_summary_if_due(result, group, run, now) }
+    prove every pattern: Pattern { explains_search(result, pattern, run, now) }
   }
 
   run_reasons(run)
@@ -213,6 +265,7 @@ pub fn reasons_to_rerun(run: Run, now: Snapshot) -> List<Reason> {
     + listing_reasons(run, now)
     + miss_reasons(run, now)
     + check_reasons(run, now)
+    + search_reasons(run, now, current)
 }
 
 pub spec fn has_if_due(reasons: [Reason], reason: Reason, run: Run, now: Snapshot) -> Bool {
@@ -254,7 +307,7 @@ fn run_reasons(run: Run) -> List<Reason> {
 
 fn read_reasons(run: Run, now: Snapshot) -> List<Reason> {
   claim result.is_empty() == reads_match(run.record, now)
-  claim every reason in result { group_of_members(reason) is none }
+  claim every reason in result { topic_of(reason) is none }
   claim every reason in result { is_due(reason, run, now) }
   claim every item, _ in run.record.reads {
     has_if_due(result, :changed(item), run, now) and has_if_due(result, :removed(item), run, now)
@@ -274,13 +327,14 @@ fn read_reasons(run: Run, now: Snapshot) -> List<Reason> {
 fn listing_reasons(run: Run, now: Snapshot) -> List<Reason> {
   claim result.is_empty() == listings_match(run.record, now)
   claim is_brief(result)
+  claim every reason in result { topic_of(reason) is none | some(:members(_)) }
   claim every reason in result { is_due(reason, run, now) }
   claim every group, _ in run.record.listings { explains_listing(result, group, run, now) }
 
   var reasons = List<Reason>()
   for group, seen in run.record.listings {
     invariant every name: Name {
-      count_about_members(reasons, name) <= if _rest.has(name) { 0 } else { 5 }
+      count_about(reasons, :members(name)) <= if _rest.has(name) { 0 } else { 5 }
     }
 
     invariant every name, _ in run.record.listings {
@@ -309,7 +363,7 @@ spec fn explains_listing(reasons: [Reason], group: Name, run: Run, now: Snapshot
 fn member_reasons(group: Name, seen: Set<Text>, current: Set<Text>) -> List<Reason> {
   claim result.is_empty() == have_same_members(seen, current)
   claim result.size <= 5
-  claim every reason in result { group_of_members(reason) == group }
+  claim every reason in result { topic_of(reason) == :members(group) }
   claim if is_big_change(seen, current) {
     result.size == 1
       and result[0] is :group_changed(name, added, removed)
@@ -343,7 +397,7 @@ fn member_reasons(group: Name, seen: Set<Text>, current: Set<Text>) -> List<Reas
 
 fn miss_reasons(run: Run, now: Snapshot) -> List<Reason> {
   claim result.is_empty() == misses_match(run.record, now)
-  claim every reason in result { group_of_members(reason) is none }
+  claim every reason in result { topic_of(reason) is none }
   claim every reason in result { is_due(reason, run, now) }
   claim every name, fallbacks in run.record.misses {
     has_if_due(result, :appeared(name), run, now)
@@ -389,7 +443,7 @@ fn check_reasons(run: Run, now: Snapshot) -> List<Reason> {
     checks_match(run.record, now)
   }
 
-  claim every reason in result { group_of_members(reason) is none }
+  claim every reason in result { topic_of(reason) is none }
   claim every reason in result { is_due(reason, run, now) }
   claim every name, _ in run.record.item_checks {
     has_if_due(result, :now_an_item(name), run, now)
@@ -419,4 +473,41 @@ fn check_reasons(run: Run, now: Snapshot) -> List<Reason> {
   }
 
   reasons
+}
+
+fn search_reasons(run: Run, now: Snapshot, current: Matches) -> List<Reason> {
+  proved require answers_searches(current, run.record, now)
+  claim result.is_empty() == searches_match(run.record, now)
+  claim is_brief(result)
+  claim every reason in result { topic_of(reason) is some(:matches(_)) }
+  claim every reason in result { is_due(reason, run, now) }
+  claim every pattern, _ in run.record.searches { explains_search(result, pattern, run, now) }
+
+  var reasons = List<Reason>()
+  for pattern, seen in run.record.searches {
+    reasons.append(match_reasons(pattern, seen, current[pattern]))
+  }
+
+  reasons
+}
+
+// Whether these include every reason that's due about one search.
+spec fn explains_search(reasons: [Reason], pattern: Pattern, run: Run, now: Snapshot) -> Bool {
+  (every added: Size {
+    every removed: Size {
+      has_if_due(reasons, :matches_changed(pattern, added, removed), run, now)
+    }
+  })
+    and every entry: Entry {
+      has_if_due(reasons, :match_added(pattern, entry), run, now)
+        and has_if_due(reasons, :match_removed(pattern, entry), run, now)
+    }
+}
+
+fn match_reasons(pattern: Pattern, seen: Set<Entry>, current: Set<Entry>) -> List<Reason> {
+  match compare(seen, current) {
+    :few(added, removed) => removed.map(entry => Reason.match_removed(pattern, entry))
+      + added.map(entry => Reason.match_added(pattern, entry))
+    :many(added, removed) => [:matches_changed(pattern, added, removed)]
+  }
 }

@@ -1,7 +1,12 @@
 import ./helpers { passed, snapshot_of }
+import ./search
+
+fn reasons_for(run: Run, now: Snapshot) -> List<Reason> {
+  reasons_to_rerun(run, now, search.search(Set.of(run.record.searches.keys()), now))
+}
 
 fn why(run: Run, now: Str) -> List<Text> {
-  reasons_to_rerun(run, snapshot_of(now)).map(reason => "{reason}")
+  reasons_for(run, snapshot_of(now)).map(reason => "{reason}")
 }
 
 test "a verdict stands until an item that was read changes" {
@@ -64,7 +69,7 @@ test "added and removed members count together, and those that stayed don't" {
     record.listed("g", gone + List.filled_by(kept, at => "n{at + 1}"))
   })
 
-  found = reasons_to_rerun(run, snapshot_of("g/ {numbered_items("g", kept + added)}"))
+  found = reasons_for(run, snapshot_of("g/ {numbered_items("g", kept + added)}"))
   if added + removed >= 6 {
     expect found == [:group_changed("g", added, removed)]
   } else {
@@ -258,4 +263,44 @@ test "a miss and a yes are two views of one name" {
 
   expect why(run, "")
     == ["its record is incomplete: x changed while the test ran", "the group x is gone"]
+}
+
+test "a search stands while the same names match, whatever they hold and whatever else exists" {
+  run = passed(record => record.searched_by_pattern("./g//*.json", ["g/b.json/", "./g/a.json"]))
+  expect why(run, each("g/a.json=1 g/b.json/", "g/b.json/c.json=1 g/a.json=2 g/c=1")).is_empty()
+  expect why(run, "g/a.json=1 g/b.json=1")
+    == ["g/b.json/ no longer matches g/*.json", "g/b.json now matches g/*.json"]
+}
+
+test "a search that found nothing stands whether or not its groups exist" {
+  run = passed(record => record.searched_by_pattern("g/h/*", []))
+  expect why(run, each("", "g=1", "g/", "g/h/", "g/h=1")).is_empty()
+  expect why(run, "g/h/x/y=1") == ["g/h/x/ now matches g/h/*"]
+}
+
+test "added and removed matches count together, and those that stayed don't" {
+  (added, removed) = (each(0..8), each(0..8))
+  kept = each(0, 9)
+  run = passed(record => {
+    gone = List.filled_by(removed, at => "g/gone{at}")
+    record.searched_by_pattern("g/*", gone + List.filled_by(kept, at => "g/n{at + 1}"))
+  })
+
+  found = reasons_for(run, snapshot_of(numbered_items("g", kept + added)))
+  if added + removed >= 6 {
+    expect found == [:matches_changed("g/*", added, removed)]
+  } else {
+    expect found.size == added + removed
+    expect found.count(reason => reason is :match_added(_, _)) == added
+    expect found.count(reason => reason is :match_removed(_, _)) == removed
+  }
+}
+
+test "the limit is for each pattern" {
+  run = passed(record => {
+    for pattern in ["g/*", "h/*", "*/*"] { record.searched_by_pattern(pattern, []) }
+  })
+
+  found = why(run, "{numbered_items("g", 4)} {numbered_items("h", 4)}")
+  expect found.size == 9 and found[8] == "the matches of */* have changed: 8 added, 0 removed"
 }

@@ -4,7 +4,8 @@
 // even if its runner ignores the problem.
 
 import json { Json }
-import ./names { Name, could_be_member }
+import ./names { Entry, Name, could_be_member }
+import ./patterns { Matcher, Pattern, matches }
 import ./snapshot { Fingerprint }
 
 // A test that was skipped, canceled or timed out is `unfinished`.
@@ -22,6 +23,8 @@ pub type Record {
   // The answers that it got when it asked whether a name is an item, or whether it's a group.
   pub readonly item_checks: Map<Name, Bool>,
   pub readonly group_checks: Map<Name, Bool>,
+  // Each pattern that it searched by, with all that it found.
+  pub readonly searches: Map<Pattern, Set<Entry>>,
 }
   claim every pub method { forgets_nothing(old self, self) }
 
@@ -42,6 +45,7 @@ pub data SavedRecord {
   gaps: Set<Gap>,
   item_checks: Map<Name, Bool>?,
   group_checks: Map<Name, Bool>?,
+  searches: Map<Pattern, Set<Entry>>?,
 }
 
 pub SavedRecord is Json { null_is_none = false }
@@ -55,14 +59,16 @@ pub Record is StandIn {
       gaps: @gaps,
       item_checks: @item_checks,
       group_checks: @group_checks,
+      searches: @searches,
     }
   }
 
-  rejection = "must have both of item_checks and group_checks, or neither"
+  rejection = "must have all of item_checks, group_checks and searches, or none of them"
 
   fn from_stand_in(take saved: SavedRecord) -> Record? {
-    SavedRecord { reads, listings, misses, gaps, item_checks, group_checks } = take saved
-    if (item_checks is none) != (group_checks is none) { return none }
+    SavedRecord { reads, listings, misses, gaps, item_checks, group_checks, searches } = take saved
+    is_older = searches is none
+    if (item_checks is none) != is_older or (group_checks is none) != is_older { return none }
 
     Record {
       reads,
@@ -71,6 +77,7 @@ pub Record is StandIn {
       gaps,
       item_checks: item_checks else Map(),
       group_checks: group_checks else Map(),
+      searches: searches else Map(),
     }
   }
 }
@@ -81,6 +88,9 @@ pub type Gap =
   | bad_name(Text)
   | bad_member(group: Name, member: Text)
   | changed_during_run(Name)
+  | bad_pattern(Text)
+  | bad_match(pattern: Pattern, found: Text)
+  | matches_changed_during_run(Pattern)
 
 pub Gap is Shown {
   fn text(self) -> Text {
@@ -89,6 +99,10 @@ pub Gap is Shown {
       :bad_name(name) => "\"{name}\" isn't a relative path below the top group, without \"..\""
       :bad_member(group, member) => "\"{member}\" can't be a direct member of {group}"
       :changed_during_run(name) => "{name} changed while the test ran"
+      :bad_pattern(pattern) =>
+        "\"{pattern}\" isn't a relative path whose only wildcards are *, ? and a ** part"
+      :bad_match(pattern, found) => "\"{found}\" doesn't match {pattern}"
+      :matches_changed_during_run(pattern) => "the matches of {pattern} changed while the test ran"
     }
   }
 }
@@ -103,6 +117,7 @@ pub fn Record.new() -> Record {
     gaps: Set(),
     item_checks: Map(),
     group_checks: Map(),
+    searches: Map(),
   }
 }
 
@@ -237,6 +252,50 @@ pub fn Record.searched(edit self, tried: [Text], found: Str, fingerprint: Str) {
   }
 }
 
+// Records a search by a pattern such as "fixtures/**/*.json", with the full names of all that it
+// found, in any order. Those of groups end with a slash.
+pub fn Record.searched_by_pattern(edit self, pattern: Str, found: [Text]) {
+  claim if Pattern.parse(pattern) is some(search) and all_match(search, found) {
+    @searches.get(search) is some(seen) and are_spelled(seen, found)
+  } else {
+    @has_gap() and identical(@searches, old @searches)
+  }
+
+  claim @has_gap() == ((old self).has_gap() or not (old self).can_search(pattern, found))
+  claim every search: Pattern {
+    Pattern.parse(pattern) == search or @searches.get(search) == (old @searches).get(search)
+  }
+
+  claim identical(self, Record { ..old self, searches: @searches, gaps: @gaps })
+
+  search = Pattern.parse(pattern) else {
+    @gaps.add(:bad_pattern(pattern))
+    return
+  }
+
+  matcher = Matcher(search)
+  var seen = Set<Entry>()
+  for name in found {
+    entry = Entry.parse(name) else {
+      @gaps.add(:bad_name(name))
+      return
+    }
+
+    if not matcher.accepts(entry) {
+      @gaps.add(:bad_match(search, name))
+      return
+    }
+
+    seen.add(entry)
+  }
+
+  if @searches.get(search) is some(earlier) and earlier != seen {
+    @gaps.add(:matches_changed_during_run(search))
+  }
+
+  @searches[search] = seen
+}
+
 // Records that the test asked whether a name is an item, and the answer. The item's contents don't
 // matter, and nor does a group of that name.
 pub fn Record.checked_item(edit self, name: Str, is_item: Bool) {
@@ -305,6 +364,7 @@ pub fn Record.is_empty(self) -> Bool {
     and @misses.is_empty()
     and @item_checks.is_empty()
     and @group_checks.is_empty()
+    and @searches.is_empty()
 }
 
 fn Record.saw_item(self, name: Name) -> Bool { @reads.has(name) or @item_checks.get(name) == true }
@@ -322,7 +382,12 @@ fn Record.saw_no_group(self, name: Name) -> Bool {
 }
 
 pub spec fn Record.observation_count(self) -> Int {
-  @reads.size + @listings.size + @misses.size + @item_checks.size + @group_checks.size
+  @reads.size
+    + @listings.size
+    + @misses.size
+    + @item_checks.size
+    + @group_checks.size
+    + @searches.size
 }
 
 pub spec fn Record.has_gap(self) -> Bool { @gaps.size > 0 }
@@ -375,6 +440,23 @@ spec fn Record.can_check_group(self, name: Str, is_group: Bool) -> Bool {
     and if is_group { not @misses.has(group) } else { not @listings.has(group) }
 }
 
+spec fn Record.can_search(self, pattern: Str, found: [Text]) -> Bool {
+  Pattern.parse(pattern) is some(search)
+    and all_match(search, found)
+    and if @searches.get(search) is some(earlier) { are_spelled(earlier, found) }
+}
+
+spec fn all_match(pattern: Pattern, spellings: [Text]) -> Bool {
+  every text in spellings { Entry.parse(text) is some(entry) and matches(pattern, entry) }
+}
+
+// Whether these are just the entries that the spellings stand for.
+spec fn are_spelled(entries: Set<Entry>, spellings: [Text]) -> Bool {
+  every entry: Entry {
+    entries.has(entry) == (any text in spellings { Entry.parse(text) == entry })
+  }
+}
+
 spec fn is_among(name: Name, spellings: [Text]) -> Bool {
   any text in spellings { Name.parse_below_top(text) == name }
 }
@@ -388,5 +470,6 @@ pub spec fn forgets_nothing(earlier: Record, later: Record) -> Bool {
         and (every item, seen in earlier.reads { later.reads.get(item) == seen })
         and (every group, seen in earlier.listings { later.listings.get(group) == seen })
         and (every item, seen in earlier.item_checks { later.item_checks.get(item) == seen })
-        and every group, seen in earlier.group_checks { later.group_checks.get(group) == seen }))
+        and (every group, seen in earlier.group_checks { later.group_checks.get(group) == seen })
+        and every pattern, seen in earlier.searches { later.searches.get(pattern) == seen }))
 }

@@ -127,3 +127,48 @@ test "the top group is a bad name for an item, whatever the answer" {
   record.checked_item(".", each(false, true))
   expect record.gaps.keys() == [:bad_name(".")] and record.is_empty()
 }
+
+fn Record.causes(self) -> List<Text> { @gaps.map(gap => "{gap}") }
+
+test "a bad pattern leaves a gap that quotes it, and isn't recorded" {
+  pattern = each("*.[ch]", "../*", "src/**.py", ".")
+  var record = Record()
+  record.searched_by_pattern(pattern, [])
+  expect record.causes()
+    == ["\"{pattern}\" isn't a relative path whose only wildcards are *, ? and a ** part"]
+  expect record.is_empty()
+}
+
+test "so does a found name that doesn't match" {
+  (pattern, name) = each(("a/*.json", "a/b/c.json"), ("a/*/", "a/x"), ("a/*.json", "./b.json"))
+  var record = Record()
+  record.searched_by_pattern(pattern, ["a/good.json/", name, "other"])
+  expect record.causes() == ["\"{name}\" doesn't match {pattern}"] and record.is_empty()
+}
+
+test "so does a found name that's bad" {
+  name = each("../a", "/a", ".", "./", "")
+  var record = Record()
+  record.searched_by_pattern("**", ["a", name])
+  expect record.gaps.keys() == [:bad_name(name)] and record.is_empty()
+}
+
+test "two results for one pattern leave a gap, unless they have the same names" {
+  var record = Record()
+  record.searched_by_pattern("a/*", ["a/x", "a/y/"])
+  record.searched_by_pattern("./a//*", ["a/y//", "./a/x", "a/x"])
+  record.searched_by_pattern("a/*/", [])
+  expect record.gaps.is_empty() and record.searches.size == 2
+
+  record.searched_by_pattern("a/*", each<List<Text>>([], ["a/x"], ["a/x", "a/y"]))
+  expect record.causes() == ["the matches of a/* changed while the test ran"]
+}
+
+test "a search by pattern isn't compared with any other view" {
+  var record = Record()
+  record.searched_by_pattern("x", [])
+  record.searched_by_pattern("?", ["x", "x/"])
+  record.saw("x", each(:was_read, :listed, :missed, :item(false), :group(true)))
+  record.searched_by_pattern("x*", [])
+  expect record.gaps.is_empty()
+}

@@ -3,7 +3,7 @@
 part proofs/snapshot
 
 import json { Json }
-import ./names { Name, members_differ, top }
+import ./names { Entry, Name, members_differ, top }
 
 // Any text that changes whenever the item does, such as a hash of its contents.
 pub type Fingerprint = Text
@@ -111,6 +111,24 @@ pub fn Snapshot.add_group(edit self, name: Str) fails SnapshotError {
 // Whether a lookup of this name would find something. A group counts, as a folder can shadow a
 // file.
 pub fn Snapshot.has(self, name: Name) -> Bool { @items.has(name) or @groups.has(name) }
+
+// Every item and group.
+pub fn Snapshot.entries(self) -> List<Entry> {
+  claim every entry: Entry { result.has(entry) == @has_entry(entry) }
+
+  @items.map((name, _) => Entry.item(name)) + @groups.map((name, _) => Entry.group(name))
+}
+
+pub spec fn Snapshot.entry_list(self) -> [Entry] {
+  @items.keys().map(name => Entry.item(name)) + @groups.keys().map(name => Entry.group(name))
+}
+
+pub spec fn Snapshot.has_entry(self, entry: Entry) -> Bool {
+  match entry {
+    :item(name) => @items.has(name)
+    :group(name) => @groups.has(name)
+  }
+}
 
 // Members aren't saved but worked out again, so they can't disagree with the items.
 pub data SavedSnapshot is Json { items: Map<Name, Fingerprint>, empty_groups: List<Name> }

@@ -2,7 +2,7 @@ import json
 import rerun { Record, Run, Snapshot, Verdict }
 import ../src/helpers { passed, snapshot_of }
 
-const saved_run = `{"verdict":"passed","record":{"reads":{"b":"1"},"listings":{"g":["x","y/"]},"misses":{"a":["b"]},"gaps":[{"reported":"no trace"}],"item_checks":{"i":true},"group_checks":{"j":false}}}`
+const saved_run = `{"verdict":"passed","record":{"reads":{"b":"1"},"listings":{"g":["x","y/"]},"misses":{"a":["b"]},"gaps":[{"reported":"no trace"}],"item_checks":{"i":true},"group_checks":{"j":false},"searches":{"p/*":[{"item":"p/x"},{"group":"p/y"}]}}}`
 
 // As it was saved before records had checks or searches by pattern.
 const older_run = `{"verdict":"passed","record":{"reads":{"a":"1"},"listings":{"g":["x"]},"misses":{"m":[]},"gaps":[]}}`
@@ -14,6 +14,7 @@ test "a run is saved in a stable form, and reads back the same" {
     record.mark_incomplete("no trace")
     record.checked_item("i", true)
     record.checked_group("j", false)
+    record.searched_by_pattern("p/*", ["p/x", "p/y/"])
   })
 
   expect json.encode(run) == saved_run
@@ -32,6 +33,19 @@ test "every verdict and gap is saved in a stable form" {
   expect json.encode(run).starts_with("\{\"verdict\":\"{word}\",")
   expect json.encode(run)
     .contains(`"gaps":[{"bad_name":"/a"},{"changed_during_run":"b"},{"bad_member":["g","../"]}]`)
+}
+
+test "so are the gaps of a search by pattern" {
+  run = passed(record => {
+    record.searched_by_pattern("[", [])
+    record.searched_by_pattern("a", ["b"])
+    record.searched_by_pattern("a", ["a"])
+    record.searched_by_pattern("a", [])
+  })
+
+  expect json.encode(run).contains(
+    `"gaps":[{"bad_pattern":"["},{"bad_match":["a","b"]},{"matches_changed_during_run":"a"}]`
+  )
 }
 
 // A few names that overlap or need escaping, and any other text.
@@ -53,6 +67,8 @@ type Call =
   | listed(Spelling, List<Text>)
   | missed(Spelling)
   | searched(List<Spelling>, Spelling, Text)
+  | searched_by_pattern(Spelling, List<Spelling>)
+  | searched_everywhere(List<Spelling>)
   | checked_item(Spelling, Bool)
   | checked_group(Spelling, Bool)
   | mark_incomplete(Text)
@@ -66,6 +82,10 @@ test "any run reads back the same" (calls: List<Call>, verdict: Verdict) {
       :missed(name) => record.missed(name.written())
       :searched(tried, found, fingerprint) =>
         record.searched(tried.map(name => name.written()), found.written(), fingerprint)
+      :searched_by_pattern(pattern, found) =>
+        record.searched_by_pattern(pattern.written(), found.map(name => name.written()))
+      :searched_everywhere(found) =>
+        record.searched_by_pattern("**", found.map(name => name.written()))
       :checked_item(name, answer) => record.checked_item(name.written(), answer)
       :checked_group(name, answer) => record.checked_group(name.written(), answer)
       :mark_incomplete(why) => record.mark_incomplete(why)
@@ -79,8 +99,17 @@ test "any run reads back the same" (calls: List<Call>, verdict: Verdict) {
 }
 
 test "a saved run that has lost a field is refused" {
-  field =
-    each("verdict", "record", "reads", "listings", "misses", "gaps", "item_checks", "group_checks")
+  field = each(
+    "verdict",
+    "record",
+    "reads",
+    "listings",
+    "misses",
+    "gaps",
+    "item_checks",
+    "group_checks",
+    "searches",
+  )
   expect json.try_decode<Run>(saved_run.replace(field, "other")) is none
 }
 
@@ -104,6 +133,11 @@ test "a saved run that's cut short is refused" {
 test "a saved miss is refused if its spelling could never match" {
   name = each("./a", "a/", "/a", "../a", "")
   expect json.try_decode<Run>(saved_run.replace(`"a":`, "\"{name}\":")) is none
+}
+
+test "a saved search is refused if its pattern is bad, or it or a name is misspelled" {
+  (good, bad) = each(("p/*", "./p/*"), ("p/*", "p/*//"), ("p/*", "p/[*"), ("p/x", "p//x"))
+  expect json.try_decode<Run>(saved_run.replace(good, bad)) is none
 }
 
 test "a saved run can't give one item two fingerprints" {

@@ -107,3 +107,93 @@ test "checks stand while their answers do, and watch only an item's coming and g
   expect outcome(run, before, "foo/x=1") == (["data/big.bin is gone", "the group data is gone"], [])
   expect outcome(run, before, "data/big.bin=1 foo=1") == (["foo is now an item"], ["foo/x removed"])
 }
+
+fn searcher_by(pattern: Str, found: [Text]) -> Run {
+  fresh_or_saved(passed(record => record.searched_by_pattern(pattern, found)))
+}
+
+test "a search for fixtures notices only those that match" {
+  run = searcher_by("./fx//*.json", ["fx/a.json"])
+  before = "fx/a.json=1 fx/notes.txt=1"
+  expect outcome(run, before, "fx/a.json=2 fx/notes.txt=1 fx/README=1 fx/old/b.json=1")
+    == ([], ["fx/a.json edited", "fx/README created", "fx/old/b.json created"])
+  expect outcome(run, before, "{before} fx/.b.json=1") == (["fx/.b.json now matches fx/*.json"], [])
+  expect outcome(run, before, "fx/a.json/x=1 fx/notes.txt=1")
+    == (
+      ["fx/a.json no longer matches fx/*.json", "fx/a.json/ now matches fx/*.json"],
+      ["fx/a.json/x created"],
+    )
+}
+
+test "a search that found nothing notices a match at any depth, and sums up six" {
+  run = searcher_by("plugins/**/p?.py", [])
+  expect outcome(run, "t.py=1", "t.py=1") == ([], [])
+  expect outcome(run, "t.py=1", "t.py=1 plugins/p.py=1 plugins/p10.py=1")
+    == ([], ["plugins/p.py created", "plugins/p10.py created"])
+  expect outcome(run, "t.py=1", "t.py=1 plugins/pé.py=1 plugins/a/b/p1.py=1")
+    == (
+      [
+        "plugins/pé.py now matches plugins/**/p?.py",
+        "plugins/a/b/p1.py now matches plugins/**/p?.py",
+      ],
+      [],
+    )
+
+  six = List.filled_by(6, at => "plugins/p{at + 1}.py=1").join(" ")
+  expect outcome(run, "t.py=1", "t.py=1 {six}")
+    == (["the matches of plugins/**/p?.py have changed: 6 added, 0 removed"], [])
+}
+
+test "a search for groups notices a new group, and not a new item" {
+  run = searcher_by("cases/*/", ["cases/one/"])
+  before = "cases/one/in.txt=1"
+  expect outcome(run, before, "{before} cases/README=1") == ([], ["cases/README created"])
+  expect outcome(run, before, "{before} cases/two/in.txt=1")
+    == (["cases/two/ now matches cases/*/"], ["cases/two/in.txt created"])
+}
+
+test "a bad search, or two views of one thing, is always rerun" {
+  run = passed(record => {
+    record.read("t.py", "1")
+    match each(0..5) {
+      0 => record.searched_by_pattern(each("*.[ch]", "../*", "src/**.py", "."), [])
+      1 => record.searched_by_pattern("a/*.json", ["a/b/c.json"])
+      2 => record.searched_by_pattern("a/*/", ["a/x"])
+      3 => {
+        record.searched_by_pattern("a/*", ["a/x"])
+        record.searched_by_pattern("a/*", [])
+      }
+      else => {
+        record.missed("x")
+        record.checked_group("x", true)
+      }
+    }
+  })
+
+  result = outcome(fresh_or_saved(run), "t.py=1", "t.py=1")
+  expect result == outcome(run, "t.py=1", "t.py=1")
+  expect result.0.count(reason => reason.starts_with("its record is incomplete: ")) == 1
+}
+
+test "checks that agree with a read and a miss are skipped" {
+  run = fresh_or_saved(passed(record => {
+    record.read("x", "1")
+    record.missed("y")
+    record.checked_item("x", true)
+    record.checked_group("x", false)
+    record.checked_item("y", false)
+  }))
+
+  expect outcome(run, "x=1", "x=1") == ([], [])
+}
+
+test "patterns that would make a backtracking matcher hang are planned at once" {
+  run = passed(record => {
+    for piece in ["*a", "**/a/"] { record.searched_by_pattern("{piece.repeat(30)}b", []) }
+  })
+
+  // With a "b" in them, these names can't be ruled out without matching.
+  extra = each("", "b{"a".repeat(200)}=1 b/{"a/".repeat(59)}a=1", "ab/{"a/".repeat(60)}ab=1")
+  items = "{"a".repeat(200)}=1 {"a/".repeat(59)}a=1 {extra}"
+  expect outcome(run, items, items) == ([], [])
+}

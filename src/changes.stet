@@ -1,9 +1,10 @@
 // The items that differ between two snapshots, and whether any test watches them.
 
-import ./names { Name }
-import ./patterns { Pattern }
+import ./names { Entry, Name }
+import ./patterns { Pattern, matches }
 import ./reasons { still_stands }
 import ./record { Record, Run }
+import ./search { find_matches }
 import ./snapshot { Snapshot, listing_shows }
 
 pub type Change = created | edited | removed
@@ -61,12 +62,14 @@ pub spec fn change_of(item: Name, before: Snapshot, now: Snapshot) -> Change? {
 }
 
 // The rule for whether one run watches a change. A listing shows the names of direct members, so it
-// doesn't watch an edit, or anything further down. A check doesn't watch an edit either.
+// doesn't watch an edit, or anything further down. Nor does a check or a search watch an edit.
 pub spec fn watches(record: Record, item: Name, change: Change) -> Bool {
   record.reads.has(item)
     or record.misses.has(item)
     or (change is :created | :removed
-      and (record.listings.has(item.parent()) or record.item_checks.has(item)))
+      and (record.listings.has(item.parent())
+        or record.item_checks.has(item)
+        or any pattern, _ in record.searches { matches(pattern, :item(item)) }))
 }
 
 pub fn unwatched_changes(watched: Watched, before: Snapshot, now: Snapshot) -> Map<Name, Change> {
@@ -80,7 +83,14 @@ pub fn unwatched_changes(watched: Watched, before: Snapshot, now: Snapshot) -> M
     }
   }
 
-  changes(before, now).filter((item, change) => not watched.covers(item, change))
+  left = changes(before, now).filter((item, change) => not watched.covers_by_name(item, change))
+  if watched.patterns.is_empty() { return left }
+
+  came_or_went =
+    left.filter_map((item, change) => if change == :edited { none } else { Entry.item(item) })
+  var matched = Set<Entry>()
+  for _, found in find_matches(watched.patterns, came_or_went) { matched.add_all(found) }
+  left.filter((item, _) => not matched.has(:item(item)))
 }
 
 fn changes(before: Snapshot, now: Snapshot) -> Map<Name, Change> {
@@ -120,7 +130,12 @@ fn changes(before: Snapshot, now: Snapshot) -> Map<Name, Change> {
 }
 
 // The same rule as `watches`, for all of the runs at once.
-pub fn Watched.covers(self, item: Name, change: Change) -> Bool {
+pub spec fn Watched.covers(self, item: Name, change: Change) -> Bool {
+  @covers_by_name(item, change)
+    or (change != :edited and any pattern in @patterns { matches(pattern, :item(item)) })
+}
+
+fn Watched.covers_by_name(self, item: Name, change: Change) -> Bool {
   @reads.has(item)
     or @misses.has(item)
     or (change != :edited and (@listings.has(item.parent()) or @item_checks.has(item)))

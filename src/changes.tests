@@ -54,3 +54,26 @@ test "asking whether it's a group watches no item" {
   expect unwatched("", "g=1 g/a=1", record => record.checked_group("g", answer))
     == ["g created", "g/a created"]
 }
+
+test "a search watches the items that it matches come and go, but not their contents" {
+  found = unwatched(
+    "g/a=1 g/b=1 h=1",
+    "g/a=2 g/c=1 g/d/e=1",
+    record => record.searched_by_pattern("g/*", ["g/a", "g/b"]),
+  )
+  expect found == ["g/a edited", "g/d/e created", "h removed"]
+}
+
+test "a search for groups watches no item" {
+  expect unwatched("", "g=1 g/a=1", record => record.searched_by_pattern("**/", []))
+    == ["g created", "g/a created"]
+}
+
+test "an edit to a match is watched if the test also read it" {
+  found = unwatched("a=1 b=1", "a=2 b=2", record => {
+    record.searched_by_pattern("*", ["a", "b"])
+    record.read("a", "1")
+  })
+
+  expect found == ["b edited"]
+}

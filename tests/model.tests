@@ -2,6 +2,7 @@
 // running them again would show. The model uses none of the package's code to work that out.
 
 import rerun { Record, Run, Snapshot, Verdict }
+import ./matching { is_match }
 
 // There are few places, so that steps often overlap. "ab" starts like "a", but isn't inside it.
 table Place | path: Str {
@@ -22,6 +23,21 @@ table Target | path: Str {
   d          | "d"
   d_e        | "d/e"
 }
+
+table Search   | pattern: Str {
+  everything   | "**"
+  folders      | "**/"
+  top_level    | "*"
+  like_a       | "a*"
+  in_a         | "a/?"
+  folders_in_a | "a/*/"
+  a_and_below  | "a/**"
+  any_c        | "**/c"
+  third_level  | "*/*/*"
+}
+
+// A question that a test asks without opening anything.
+type Probe = search(Search) | is_file(Place) | is_folder(Target)
 
 type World { files: Map<Text, Text> = Map(), folders: Set<Text> = Set() }
 
@@ -44,6 +60,17 @@ fn World.list(self, folder: Str) -> List<Text>? {
   members.sorted()
 }
 
+fn World.search(self, pattern: Str) -> List<Text> {
+  var everything = Set.of(@files.keys())
+  for path in @paths() {
+    for at, byte in path.bytes {
+      if byte == '/' { everything.add(path[..=at]) }
+    }
+  }
+
+  everything.keys().filter(path => is_match(pattern, path)).sorted()
+}
+
 fn World.snapshot(self) -> Snapshot {
   var snapshot = Snapshot()
   for path, contents in @files { snapshot.add(path, contents) }
@@ -51,14 +78,30 @@ fn World.snapshot(self) -> Snapshot {
   snapshot
 }
 
-type Query = file(Text) | folder(Text) | anything(Text)
-type Answer { contents: Text? = none, members: List<Text>? = none, is_folder: Bool = false }
+type Query =
+  | file(Text)
+  | folder(Text)
+  | anything(Text)
+  | search(Text)
+  | is_file(Text)
+  | is_folder(Text)
+
+type Answer {
+  contents: Text? = none,
+  members: List<Text>? = none,
+  is_file: Bool = false,
+  is_folder: Bool = false,
+  found: List<Text> = [],
+}
 
 fn World.answer(self, query: Query) -> Answer {
   match query {
     :file(path) => Answer { contents: @files.get(path) }
     :folder(path) => Answer { members: @list(path) }
     :anything(path) => Answer { contents: @files.get(path), is_folder: @list(path) is not none }
+    :search(pattern) => Answer { found: @search(pattern) }
+    :is_file(path) => Answer { is_file: @files.has(path) }
+    :is_folder(path) => Answer { is_folder: @list(path) is not none }
   }
 }
 
@@ -69,8 +112,14 @@ fn Memory.is_sound_pass(self) -> Bool {
   @verdict == :passed and @is_traced and not @queries.is_empty()
 }
 
-// A test opens each of its targets, and reads or lists whatever is there.
-fn run_test(world: World, targets: [Target], verdict: Verdict, is_traced: Bool) -> (Run, Memory) {
+// A test opens each of its targets, and reads or lists whatever is there. Then it probes.
+fn run_test(
+  world: World,
+  targets: [Target],
+  verdict: Verdict,
+  is_traced: Bool,
+  probes: [Probe] = [],
+) -> (Run, Memory) {
   var record = Record(), queries = List<Query>(), tried = List<Text>()
   for target in targets {
     path = target.path
@@ -88,8 +137,26 @@ fn run_test(world: World, targets: [Target], verdict: Verdict, is_traced: Bool) 
   }
 
   for path in tried { record.missed(path) }
+  for probe in probes { queries.push(ask(edit record, world, probe)) }
   if not is_traced { record.mark_incomplete("not traced") }
   (Run { verdict, record }, Memory { verdict, is_traced, world, queries })
+}
+
+fn ask(edit record: Record, world: World, probe: Probe) -> Query {
+  match probe {
+    :search(search) => {
+      record.searched_by_pattern("./{search.pattern}", world.search(search.pattern))
+      :search(search.pattern)
+    }
+    :is_file(place) => {
+      record.checked_item(place.path, world.files.has(place.path))
+      :is_file(place.path)
+    }
+    :is_folder(target) => {
+      record.checked_group(target.path, world.list(target.path) is not none)
+      :is_folder(target.path)
+    }
+  }
 }
 
 fn Memory.can_tell_apart(self, one: World, other: World) -> Bool {
@@ -131,6 +198,21 @@ fn Memory.differences(self, query: Query, now: World) -> List<Text> {
       if hidden.is_empty() { return ["{path} now exists"] }
       hidden.map(file => "{path} now shadows {file}")
     }
+    :search(pattern) => {
+      (seen, current) = (@world.search(pattern), now.search(pattern))
+      added = current.filter(path => not seen.has(path))
+      removed = seen.filter(path => not current.has(path))
+      if added.size + removed.size >= 6 {
+        return ["the matches of {pattern} have changed: {added.size} added, {removed.size} removed"]
+      }
+
+      added.map(path => "{path} now matches {pattern}")
+        + removed.map(path => "{path} no longer matches {pattern}")
+    }
+    :is_file(path) => [if now.files.has(path) { "{path} is now an item" } else { "{path} is gone" }]
+    :is_folder(path) => [
+      if now.list(path) is none { "the group {path} is gone" } else { "{path} is now a group" },
+    ]
   }
 }
 
@@ -148,14 +230,17 @@ fn Memory.used_in_place_of(self, path: Str) -> List<Text> {
   used
 }
 
-// Whether the test read this file, looked for it in vain, or listed the folder that it came to or
-// went from.
+// Whether the test read this file or looked for it in vain. If it came or went, it's enough that
+// the test listed its folder, asked whether it's a file, or searched by a pattern that it matches.
 fn Memory.watches(self, path: Str, came_or_went: Bool) -> Bool {
   (start, name) = path.cut_last('/')
   folder = if name is none { "." } else { start }
   @queries.has(:file(path))
     or @queries.has(:anything(path))
     or (came_or_went and @queries.has(:folder(folder)))
+    or (came_or_went and @queries.has(:is_file(path)))
+    or (came_or_went
+      and @queries.any(query => query is :search(pattern) and is_match(pattern, path)))
 }
 
 fn unwatched_in_model(memories: [Memory], before: World, now: World) -> List<Text> {
@@ -196,6 +281,7 @@ type Step =
   | delete_folder(Place)
   | pass(Test, List<Target>)
   | run_once(Test, List<Target>, Verdict, is_traced: Bool)
+  | probe(Test, List<Target>, List<Probe>, Verdict)
   | move_baseline
 
 test "a plan matches what running the tests again would show" (steps: List<Step>) {
@@ -214,6 +300,11 @@ test "a plan matches what running the tests again would show" (steps: List<Step>
       }
       :run_once(which, targets, verdict, is_traced) => {
         (run, memory) = run_test(world, targets, verdict, is_traced)
+        runs[which.name] = run
+        memories[which.name] = memory
+      }
+      :probe(which, targets, probes, verdict) => {
+        (run, memory) = run_test(world, targets, verdict, true, probes)
         runs[which.name] = run
         memories[which.name] = memory
       }
@@ -270,6 +361,32 @@ test "every lookup is judged rightly between every two sets of files" {
   }
 }
 
+fn every_probe() -> List<Probe> {
+  Search.all.map(search => Probe.search(search))
+    + Place.all.map(place => Probe.is_file(place))
+    + Target.all.map(target => Probe.is_folder(target))
+}
+
+fn expect_plans_from_every_world(targets: [Target], probes: [Probe]) {
+  worlds = List.filled_by(1 << Place.all.size, world_of)
+  for before in worlds {
+    (run, memory) = run_test(before, targets, :passed, true, probes)
+    runs: Map<Text, Run> = Map.of_pairs([("first", run)])
+    memories: Map<Text, Memory> = Map.of_pairs([("first", memory)])
+    for now in worlds { expect_plan(runs, memories, before, now) }
+  }
+}
+
+test "so is every search and check" {
+  set_time_limit(120s)
+  expect_plans_from_every_world([], [each(every_probe())])
+}
+
+test "so are all of them together, beside reads, listings and misses of the same names" {
+  set_time_limit(120s)
+  expect_plans_from_every_world(Target.all, every_probe())
+}
+
 // Random steps seldom change several things that one test saw. This test looks for "ab" twice, so
 // that it may use two different files in its place.
 test "a test that looks everywhere gets all of its reasons, however its run ended" {
@@ -307,9 +424,10 @@ fn wide_world(in_a: [Slot], in_a_b: [Slot]) -> World {
 test "changes of any size to two groups are judged rightly" (
   slots: [[Slot; 6]; 4],
   verdict: Verdict,
+  probes: List<Probe>,
 ) {
   before = wide_world(slots[0], slots[1])
-  (run, memory) = run_test(before, [:a, :a_b], verdict, true)
+  (run, memory) = run_test(before, [:a, :a_b], verdict, true, probes)
   runs: Map<Text, Run> = Map.of_pairs([("first", run)])
   memories: Map<Text, Memory> = Map.of_pairs([("first", memory)])
   expect_plan(runs, memories, before, wide_world(slots[2], slots[3]))

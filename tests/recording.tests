@@ -3,7 +3,7 @@
 
 import rerun { Name, Record, Snapshot }
 
-type Sight = item(Text) | group(List<Text>) | nothing
+type Sight = item(Text) | group(List<Text>) | nothing | is_item(Bool) | is_group(Bool)
 
 // Adds whatever the sight says is there.
 fn make_so(edit snapshot: Snapshot, name: Name, sight: Sight) {
@@ -16,7 +16,8 @@ fn make_so(edit snapshot: Snapshot, name: Name, sight: Sight) {
         if member.ends_with("/") { snapshot.add_group(path) } else { snapshot.add(path, "1") }
       }
     }
-    :nothing => {}
+    :is_group(true) => snapshot.add_group(Str(name))
+    :nothing | :is_item(_) | :is_group(false) => {}
   }
 }
 
@@ -27,10 +28,19 @@ fn could_be_seen(text: Str, sights: [Sight]) -> Bool {
     make_so(edit snapshot, name, sight) catch _ { return false }
   }
 
+  // If no sight gave the item a fingerprint, any will do.
+  if sights.has(:is_item(true)) and not snapshot.items.has(name) {
+    snapshot.add(Str(name), "1") catch _ { return false }
+  }
+
   sights.all(sight => match sight {
     :item(fingerprint) => snapshot.items.get(name) == fingerprint
     :group(members) => snapshot.groups.get(name) == Set.of(members)
     :nothing => not snapshot.has(name)
+    :is_item(answer) => name != "." and snapshot.items.has(name) == answer
+    // A no about the top group is recorded, and is only found to be wrong by a plan (NOTES.md).
+    :is_group(answer) => snapshot.groups.has(name) == answer
+      or (name == "." and not sights.any(other => other is :group(_) | :is_group(true)))
   })
 }
 
@@ -41,6 +51,8 @@ fn expect_complete_if_possible(name: Str, sights: [Sight]) {
       :item(fingerprint) => record.read(name, fingerprint)
       :group(members) => record.listed(name, members)
       :nothing => record.missed(name)
+      :is_item(answer) => record.checked_item(name, answer)
+      :is_group(answer) => record.checked_group(name, answer)
     }
 
     expect record.gaps.is_empty() == could_be_seen(name, sights[..=at])
@@ -56,7 +68,8 @@ fn short_texts() -> List<Text> {
 test "every two sights of a short name are complete exactly when they're possible" {
   name = each(short_texts())
   plain: List<Sight> = [:item("1"), :item("2"), :group([]), :nothing]
-  sights = plain + short_texts().map(member => Sight.group([member]))
+  checks = [false, true].flat_map(answer => [Sight.is_item(answer), Sight.is_group(answer)])
+  sights = plain + checks + short_texts().map(member => Sight.group([member]))
   for first in sights {
     for second in sights { expect_complete_if_possible(name, [first, second]) }
   }

@@ -170,3 +170,10 @@ pub fn Entry.name(self) -> read Name {
     :item(name) | :group(name) => name
   }
 }
+
+// Its name with a slash after every part, which is the form that patterns are matched against.
+pub fn Entry.path(self) -> Text {
+  claim result == Str(@name()) + "/"
+
+  "{@name()}/"
+}

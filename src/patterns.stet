@@ -87,7 +87,12 @@ pub fn Matcher.accepts(self, entry: Entry) -> Bool {
 
   entry.name() != top
     and (entry is :group(_) or not Str(@pattern).ends_with("/"))
-    and pieces_fit(@pieces, "{entry.name()}/")
+    and pieces_fit(@pieces, entry.path())
+}
+
+// The runs of plain text in the pattern. The path of each entry that it matches has them all.
+pub fn Matcher.clues(self) -> List<List<u8>> {
+  @pieces.filter_map(piece => if piece is :literal(text) { text } else { none })
 }
 
 // This never backtracks, so no pattern can make it hang. It takes the pieces from the last to the

@@ -1,5 +1,6 @@
-// Finds what each of many patterns matches.
+// Finds what each of many patterns matches, without trying every entry on every pattern.
 
+import ./index { Clues, Index }
 import ./names { Entry }
 import ./patterns { Matcher, Pattern, matches }
 import ./snapshot { Snapshot }
@@ -27,18 +28,30 @@ pub fn find_matches(patterns: Set<Pattern>, entries: [Entry]) -> Matches {
   claim every pattern: Pattern { result.has(pattern) == patterns.has(pattern) }
   claim every pattern, found in result { are_matches(found, pattern, entries) }
 
-  var all = Matches()
-  for pattern in patterns {
-    matcher = Matcher(pattern)
-    var found = Set<Entry>()
-    for entry in entries {
-      if matcher.accepts(entry) { found.add(entry) }
-    }
-
-    all[pattern] = found
+  matchers = patterns.map(pattern => Matcher(pattern))
+  var clues = Clues()
+  for matcher in matchers {
+    for clue in matcher.clues() { clues.add(clue) }
   }
 
+  index = Index(clues, entries)
+  var all = Matches()
+  for matcher in matchers { all[matcher.pattern] = matches_of(matcher, entries, index) }
   all
+}
+
+// Only the entries that have the pattern's rarest clue are tried. "**" has no clue, and needs none.
+fn matches_of(matcher: Matcher, entries: [Entry], index: Index) -> Set<Entry> {
+  clues = matcher.clues()
+  rarest = clues.min_by(clue => index.holders(clue).size)
+    else return Set.of(entries.filter(entry => matcher.accepts(entry)))
+
+  var found = Set<Entry>()
+  for at in index.holders(rarest) {
+    if matcher.accepts(entries[at]) { found.add(entries[at]) }
+  }
+
+  found
 }
 
 pub spec fn are_matches(found: Set<Entry>, pattern: Pattern, entries: [Entry]) -> Bool {

@@ -1,0 +1,108 @@
+// Plans 20,000 tests that each have patterns of their own, among 200,000 items.
+
+import json
+import rerun { Plan, Record, Run, Snapshot }
+
+const group_count = 2_000
+const group_size = 100
+const tests_per_group = 10
+
+data WrongPlan { detail: Text }
+
+// In each name and pattern, G stands for a group's number and M for a module's.
+data Layout {
+  item: Text,
+  pattern: Text,
+  // A new item that just one test's pattern matches, as "app/g7/m3.so" does.
+  new_match: Text,
+}
+
+fn filled_in(template: Str, group: Int, module: Int) -> Text {
+  template.replace("G", "{group}").replace("M", "{module}")
+}
+
+fn project(layout: Layout) -> Snapshot {
+  var snapshot = Snapshot()
+  for group in 0..group_count {
+    for module in 0..group_size { snapshot.add(filled_in(layout.item, group, module), "1") }
+  }
+
+  snapshot
+}
+
+fn runs_of(layout: Layout) -> Map<Text, Run> {
+  var runs = Map<Text, Run>()
+  for group in 0..group_count {
+    for module in 0..tests_per_group {
+      var record = Record()
+      pattern = filled_in(layout.pattern, group, module)
+      record.searched_by_pattern(pattern, [filled_in(layout.item, group, module)])
+      record.searched_by_pattern("**/conftest.py", [])
+      runs["test {group} {module}"] = Run { verdict: :passed, record }
+    }
+  }
+
+  json.decode<Map<Text, Run>>(json.encode(runs))
+}
+
+fn timed_plan(runs: Map<Text, Run>, before: Snapshot, now: Snapshot) -> Plan {
+  started = Clock.monotonic()
+  plan = rerun.plan(runs.keys(), runs, before, now)
+  elapsed = Clock.monotonic() - started
+  Console.print("  planned in {elapsed}")
+  if elapsed > 10s { fail WrongPlan { detail: "it took {elapsed}" } }
+  plan
+}
+
+fn expect_reason(plan: Plan, name: Str, expected: Str) {
+  reasons = plan.reruns.get(name) else fail WrongPlan { detail: "{name} was skipped" }
+  if reasons.map(reason => "{reason}") != [expected] {
+    fail WrongPlan { detail: "{name} got {reasons}" }
+  }
+}
+
+fn expect_counts(plan: Plan, reruns: Size, unwatched: Size) {
+  if plan.reruns.size != reruns or plan.unwatched.size != unwatched {
+    fail WrongPlan { detail: "{plan.reruns.size} reruns, and {plan.unwatched.size} unwatched" }
+  }
+}
+
+fn try_layout(layout: Layout) {
+  Console.print(layout.pattern)
+  before = project(layout)
+  runs = runs_of(layout)
+
+  var now = copy before
+  now.add(layout.new_match, "1")
+  now.add("docs/x.md", "1")
+  few = timed_plan(runs, before, now)
+  expect_counts(few, 1, 1)
+  expect_reason(few, "test 7 3", "{layout.new_match} now matches {filled_in(layout.pattern, 7, 3)}")
+  if not few.unwatched.has("docs/x.md") { fail WrongPlan { detail: "docs/x.md wasn't reported" } }
+
+  emptied = timed_plan(runs, before, Snapshot())
+  expect_counts(emptied, 20_000, 180_000)
+  for group in 0..group_count {
+    for module in 0..tests_per_group {
+      reason = filled_in("{layout.item} no longer matches {layout.pattern}", group, module)
+      expect_reason(emptied, "test {group} {module}", reason)
+    }
+  }
+
+  // Every test shares this pattern, so its new matches mustn't be visited for each.
+  var flooded = copy before
+  for number in 0..10_000 { flooded.add("new/{number}/conftest.py", "1") }
+  many = timed_plan(runs, before, flooded)
+  expect_counts(many, 20_000, 0)
+  for name, _ in runs {
+    expect_reason(many, name, "the matches of **/conftest.py have changed: 10000 added, 0 removed")
+  }
+}
+
+fn main() {
+  try_layout(Layout { item: "app/gG/mM.py", pattern: "app/gG/mM.*", new_match: "app/g7/m3.so" })
+
+  // These don't start with a small group that would hold all of their matches.
+  try_layout(Layout { item: "app/gG/mM.py", pattern: "**/gG/mM.*", new_match: "g7/m3.so" })
+  try_layout(Layout { item: "fx/in_G_M.json", pattern: "fx/*_G_M.*", new_match: "fx/out_7_3.txt" })
+}

@@ -1,7 +1,7 @@
 // Laws about several calls. This file is only here for its proofs, so users can't import it.
 
 import json
-import ./rerun { Name, Record, Run, Snapshot, Verdict }
+import ./rerun { Entry, Name, Record, Run, Snapshot, Verdict }
 import ./src/changes { change_of, watches, watching_tells_apart }
 import ./src/reasons { equal_run_stands, still_stands }
 import ./src/record { forgets_nothing }
@@ -13,6 +13,9 @@ pub type RecordCall =
   | listed(name: Text, members: List<Text>)
   | missed(Text)
   | searched(tried: List<Text>, found: Text, fingerprint: Text)
+  | searched_by_pattern(pattern: Text, found: List<Text>)
+  | checked_item(name: Text, is_item: Bool)
+  | checked_group(name: Text, is_group: Bool)
   | mark_incomplete(Text)
 
 // And to a snapshot.
@@ -158,6 +161,9 @@ fn record_call(edit record: Record, call: RecordCall) {
     :listed(name, members) => record.listed(name, members)
     :missed(name) => record.missed(name)
     :searched(tried, found, fingerprint) => record.searched(tried, found, fingerprint)
+    :searched_by_pattern(pattern, found) => record.searched_by_pattern(pattern, found)
+    :checked_item(name, is_item) => record.checked_item(name, is_item)
+    :checked_group(name, is_group) => record.checked_group(name, is_group)
     :mark_incomplete(why) => record.mark_incomplete(why)
   }
 }
@@ -165,7 +171,28 @@ fn record_call(edit record: Record, call: RecordCall) {
 fn record_calls(edit record: Record, calls: [RecordCall]) {
   claim forgets_nothing(old record, record)
 
-  for call in calls { record_call(edit record, call) }
+  for call in calls {
+    invariant forgets_nothing(old record, record)
+
+    spec before = record
+    record_call(edit record, call)
+    proof still_forgets_nothing(old record, before, record)
+  }
+}
+
+proof fn still_forgets_nothing(first: Record, second: Record, third: Record) {
+  require forgets_nothing(first, second), forgets_nothing(second, third)
+  claim forgets_nothing(first, third)
+
+  prove every pattern, seen in first.searches {
+    third.has_gap() or third.searches.get(pattern) == seen
+  } by {
+    if not third.has_gap() {
+      prove second.searches.has(pattern) and third.searches.has(pattern)
+      prove every entry: Entry { second.searches[pattern].has(entry) == seen.has(entry) }
+      prove every entry: Entry { third.searches[pattern].has(entry) == seen.has(entry) }
+    }
+  }
 }
 
 // The runner carries on if a call is refused.

@@ -4,7 +4,7 @@ import ./names { Entry, Name }
 import ./patterns { Pattern, matches }
 import ./reasons { still_stands }
 import ./record { Record, Run }
-import ./search { find_matches }
+import ./search { matched_by_any }
 import ./snapshot { Snapshot, listing_shows }
 
 pub type Change = created | edited | removed
@@ -88,8 +88,8 @@ pub fn unwatched_changes(watched: Watched, before: Snapshot, now: Snapshot) -> M
 
   came_or_went =
     left.filter_map((item, change) => if change == :edited { none } else { Entry.item(item) })
-  var matched = Set<Entry>()
-  for _, found in find_matches(watched.patterns, came_or_went) { matched.add_all(found) }
+  prove every item, change in left { came_or_went.has(:item(item)) == (change != :edited) }
+  matched = matched_by_any(watched.patterns, came_or_went)
   left.filter((item, _) => not matched.has(:item(item)))
 }
 

@@ -2,6 +2,7 @@
 // pattern, such as "conftest.py/" or "src/parser/test_", so only those entries can match it.
 
 import ./names { Entry }
+import ./patterns { has_clue }
 
 // Texts are known by their hashes, since a hash can be extended by a byte at no cost. If two texts
 // share one, there are just more entries to try.
@@ -12,10 +13,19 @@ const empty_hash: Hash = 0xcbf2_9ce4_8422_2325
 // This is FNV-1a.
 fn extended(hash: Hash, byte: u8) -> Hash { (hash ^ u64(byte)) *% 0x100_0000_01b3 }
 
-fn hash_of(text: [u8]) -> Hash {
-  var hash = empty_hash
-  for byte in text { hash = extended(hash, byte) }
-  hash
+// The hash of a text's first few bytes.
+spec fn hash_of(text: [u8], size: Int) -> Hash {
+  decreases max(size, 0)
+
+  if 0 < size <= text.size { extended(hash_of(text, size - 1), text[size - 1]) } else { empty_hash }
+}
+
+proof fn same_start_same_hash(text: [u8], start: [u8], size: Int) {
+  require text.starts_with(start), 0 <= size <= start.size
+  claim hash_of(text, size) == hash_of(start, size)
+  decreases size
+
+  if size > 0 { same_start_same_hash(text, start, size - 1) }
 }
 
 pub type Clues {
@@ -26,9 +36,23 @@ pub type Clues {
 
 pub fn Clues.new() -> Clues { Clues { whole: Set(), starts: Set() } }
 
+pub spec fn Clues.has(self, clue: [u8]) -> Bool {
+  clue.size > 0
+    and @whole.has(hash_of(clue, clue.size))
+    and every size in 1..=clue.size { @starts.has(hash_of(clue, size)) }
+}
+
 pub fn Clues.add(edit self, clue: [u8]) {
+  claim clue.size == 0 or @has(clue)
+  claim every other: List<u8> {
+    if (old self).has(other) { @has(other) }
+  }
+
   var hash = empty_hash
-  for byte in clue {
+  for at, byte in clue {
+    invariant hash == hash_of(clue, at)
+    invariant every size in 1..=at { @starts.has(hash_of(clue, size)) }
+
     hash = extended(hash, byte)
     @starts.add(hash)
   }
@@ -36,16 +60,48 @@ pub fn Clues.add(edit self, clue: [u8]) {
   @whole.add(hash)
 }
 
-fn Clues.found_in(self, path: [u8]) -> Set<Hash> {
+fn Clues.found_in(self, entry: Entry) -> Set<Hash> {
+  claim every clue: List<u8> {
+    if @has(clue) and has_clue(entry, clue) { result.has(hash_of(clue, clue.size)) }
+  }
+
+  path = entry.path()
   var found = Set<Hash>()
-  for from in 0..path.size { @find_at_start(path[from..], edit found) }
+  for from in 0..path.size {
+    invariant every clue: List<u8> {
+      every at in 0..from {
+        if @has(clue) and path.bytes[at..].starts_with(clue) { found.has(hash_of(clue, clue.size)) }
+      }
+    }
+
+    @find_at_start(path.bytes[from..], edit found)
+  }
+
   found
 }
 
 fn Clues.find_at_start(self, text: [u8], edit found: Set<Hash>) {
+  claim every hash in old found { found.has(hash) }
+  claim every clue: List<u8> {
+    if @has(clue) and text.starts_with(clue) { found.has(hash_of(clue, clue.size)) }
+  }
+
   var hash = empty_hash
-  for byte in text {
+  for at, byte in text {
+    invariant hash == hash_of(text, at)
+    invariant every clue: List<u8> {
+      if @has(clue) and text.starts_with(clue) and clue.size <= at {
+        found.has(hash_of(clue, clue.size))
+      }
+    }
+
     hash = extended(hash, byte)
+    prove every clue: List<u8> {
+      if text.starts_with(clue) and at < clue.size { hash == hash_of(clue, at + 1) }
+    } by {
+      same_start_same_hash(text, clue, at + 1)
+    }
+
     if not @starts.has(hash) { return }
     if @whole.has(hash) { found.add(hash) }
   }
@@ -55,15 +111,77 @@ pub type Index { positions: Map<Hash, List<Size>> }
 
 // This goes through the entries just once, however many clues there are.
 pub fn Index.new(clues: Clues, entries: [Entry]) -> Index {
-  var positions = Map<Hash, List<Size>>()
-  for at, entry in entries {
-    for hash in clues.found_in(entry.path()) { positions.get_or_insert(hash, []).push(at) }
+  claim result.is_within(entries.size)
+  claim every clue: List<u8> {
+    if clues.has(clue) { result.overlooks_none(clue, entries) }
   }
 
-  Index { positions }
+  var index = Index { positions: Map() }
+  for at, entry in entries {
+    invariant index.is_within(entries.size)
+    invariant every clue: List<u8> {
+      every earlier in 0..at {
+        if clues.has(clue) and has_clue(entries[earlier], clue) {
+          index.lists(hash_of(clue, clue.size), earlier)
+        }
+      }
+    }
+
+    index.add(at, clues.found_in(entry))
+  }
+
+  index
+}
+
+fn Index.add(edit self, at: Size, hashes: Set<Hash>) {
+  claim every hash: Hash {
+    every position: Size {
+      @lists(hash, position)
+        == ((old self).lists(hash, position) or (position == at and hashes.has(hash)))
+    }
+  }
+
+  for hash in hashes {
+    invariant every other: Hash {
+      every position: Size {
+        @lists(other, position)
+          == ((old self).lists(other, position)
+            or (position == at and hashes.has(other) and not _rest.has(other)))
+      }
+    }
+
+    @positions.get_or_insert(hash, []).push(at)
+  }
 }
 
 // The positions of the entries that have this clue, and perhaps of some others.
 pub fn Index.holders(self, clue: [u8]) -> [Size] {
-  if @positions.get(hash_of(clue)) is some(found) { found } else { [] }
+  claim every at: Size { result.has(at) == @lists(hash_of(clue, clue.size), at) }
+
+  var hash = empty_hash
+  for at, byte in clue {
+    invariant hash == hash_of(clue, at)
+
+    hash = extended(hash, byte)
+  }
+
+  if @positions.get(hash) is some(found) { found } else { [] }
+}
+
+spec fn Index.lists(self, hash: Hash, at: Size) -> Bool {
+  @positions.get(hash) is some(found) and found.has(at)
+}
+
+pub spec fn Index.is_within(self, size: Int) -> Bool {
+  every hash: Hash {
+    every at: Size {
+      if @lists(hash, at) { at < size }
+    }
+  }
+}
+
+pub spec fn Index.overlooks_none(self, clue: [u8], entries: [Entry]) -> Bool {
+  every at, entry in entries {
+    if has_clue(entry, clue) { @lists(hash_of(clue, clue.size), at) }
+  }
 }

@@ -1,5 +1,7 @@
 // Patterns such as "fixtures/**/*.json", and the items and groups that they match.
 
+part proofs/patterns
+
 import ./names { Entry, Name, top }
 
 // Like a name, a pattern has only one spelling. It ends with a slash if it only matches groups.
@@ -42,44 +44,70 @@ spec fn fits(pattern: [u8], path: [u8]) -> Bool {
   match pattern[0] {
     '*' => fits(pattern[1..], path) or (starts_in_part(path) and fits(pattern, path[1..]))
     '?' => starts_in_part(path)
-      and path.decode_char(0) is some((_, size))
-      and fits(pattern[1..], path[size..])
+      and utf8_whole(path, 0)
+      and fits(pattern[1..], path[utf8_width(path[0])..])
     else => path.first() == pattern[0] and fits(pattern[1..], path[1..])
   }
 }
 
 spec fn starts_in_part(path: [u8]) -> Bool { path.size > 0 and path[0] != '/' }
 
-type Piece = literal(List<u8>) | any_char | any_chars | any_parts
-
-// A pattern that has been cut into pieces, once for all of the names that it's tried on.
-pub type Matcher { pub readonly pattern: Pattern, pieces: List<Piece> }
-
-pub fn Matcher.new(pattern: Pattern) -> Matcher {
-  Matcher { pattern, pieces: cut_into_pieces("{Str(pattern).trim_suffix("/")}/") }
+// Whether the entry's path has this run of text in it.
+pub spec fn has_clue(entry: Entry, clue: [u8]) -> Bool {
+  spec path = Str(entry.name()) + "/"
+  any at in 0..path.size { path[at..].starts_with(clue) }
 }
 
-const wildcards = ascii_set("*?")
+type Kind = literal | any_char | any_chars | any_parts
 
-fn cut_into_pieces(pattern: [u8]) -> List<Piece> {
-  var pieces = List<Piece>(), rest = pattern
-  while not rest.is_empty() {
-    if rest.starts_with("**/") {
-      rest = rest[3..]
+// A wildcard, or a run of plain text, and where it is in its pattern.
+type Piece { kind: Kind, from: Size, to: Size }
 
-      // Several in a row mean the same as one.
-      if not rest.starts_with("**/") { pieces.push(:any_parts) }
-    } else if rest[0] is '*' | '?' {
-      pieces.push(if rest[0] == '*' { :any_chars } else { :any_char })
-      rest = rest[1..]
-    } else {
-      size = rest.find_in(wildcards) else rest.size
-      pieces.push(:literal(copy rest[..size]))
-      rest = rest[size..]
-    }
+// A pattern that has been cut into pieces, once for all of the names that it's tried on.
+pub type Matcher { pub readonly pattern: Pattern, text: List<u8>, pieces: List<Piece> }
+  claim @text == with_last_slash(@pattern) and are_pieces(@pieces, @text, @text.size)
+
+pub fn Matcher.new(pattern: Pattern) -> Matcher {
+  claim result.pattern == pattern
+
+  text = concat([Str(pattern).trim_suffix("/"), "/"])
+  var pieces = List<Piece>(), done: Size = 0
+  while done < text.size {
+    invariant done <= text.size and are_pieces(pieces, text, done)
+    decreases text.size - done
+
+    piece = piece_at(text, done)
+    pieces.push(piece)
+    done = piece.to
   }
 
-  pieces
+  Matcher { pattern, text, pieces }
+}
+
+fn piece_at(text: [u8], from: Size) -> Piece {
+  proved require from < text.size
+  claim result.from == from and is_piece(result, text)
+
+  // Several double stars in a row make one piece.
+  var to = from
+  while text[to..].starts_with("**/") {
+    invariant from <= to <= text.size and are_double_stars(text, from, to)
+    decreases text.size - to
+
+    to += 3
+  }
+
+  if to > from { return Piece { kind: :any_parts, from, to } }
+  if text[from] == '*' { return Piece { kind: :any_chars, from, to: from + 1 } }
+  if text[from] == '?' { return Piece { kind: :any_char, from, to: from + 1 } }
+
+  while to < text.size and text[to] is not '*' | '?' {
+    invariant from <= to <= text.size and is_plain(text, from, to)
+
+    to += 1
+  }
+
+  Piece { kind: :literal, from, to }
 }
 
 pub fn Matcher.accepts(self, entry: Entry) -> Bool {
@@ -87,66 +115,94 @@ pub fn Matcher.accepts(self, entry: Entry) -> Bool {
 
   entry.name() != top
     and (entry is :group(_) or not Str(@pattern).ends_with("/"))
-    and pieces_fit(@pieces, entry.path())
+    and @fits_path(entry.path())
 }
 
 // The runs of plain text in the pattern. The path of each entry that it matches has them all.
 pub fn Matcher.clues(self) -> List<List<u8>> {
-  @pieces.filter_map(piece => if piece is :literal(text) { text } else { none })
+  claim every clue in result {
+    clue.size > 0 and every entry: Entry {
+      if matches(@pattern, entry) { has_clue(entry, clue) }
+    }
+  }
+
+  var clues = List<List<u8>>()
+  for number, piece in @pieces {
+    if piece.kind == :literal {
+      proof literal_is_clue(self, number)
+      clues.push(copy @text[piece.from..piece.to])
+    }
+  }
+
+  clues
 }
 
 // This never backtracks, so no pattern can make it hang. It takes the pieces from the last to the
 // first, and keeps each position from which those so far fit the rest of the path.
-fn pieces_fit(pieces: [Piece], path: [u8]) -> Bool {
+fn Matcher.fits_path(self, path: [u8]) -> Bool {
+  claim result == fits(@text, path)
+
   var fits_from = List.filled(path.size + 1, false)
   fits_from[path.size] = true
-  for piece in reverse pieces {
-    match piece {
-      :literal(text) => put_literal_first(edit fits_from, text, path)
-      :any_char => put_char_first(edit fits_from, path)
-      :any_chars => put_chars_first(edit fits_from, path)
-      :any_parts => put_parts_first(edit fits_from, path)
-    }
+  for number, piece in reverse @pieces {
+    invariant fits_from.size == path.size + 1
+    invariant tracks(fits_from, 0, fits_from.size, @text, size_of(@pieces, number), path)
+
+    put_first(piece, @text, path, edit fits_from)
 
     // So a huge pattern costs no more than one that's a few times as long as the path.
-    if not fits_from.has(true) { return false }
+    if not fits_from.has(true) {
+      proof rest_fits_an_end(self, number, path)
+      return false
+    }
   }
 
   fits_from[0]
 }
 
-fn put_literal_first(edit fits_from: [Bool], text: [u8], path: [u8]) {
-  proved require fits_from.size == path.size + 1
+// Given where the text after a piece fits the path, works out where the text from that piece does.
+fn put_first(piece: Piece, text: [u8], path: [u8], edit fits_from: [Bool]) {
+  proved require is_piece(piece, text) and fits_from.size == path.size + 1
+  proved require tracks(fits_from, 0, fits_from.size, text, piece.to, path)
+  claim tracks(fits_from, 0, fits_from.size, text, piece.from, path)
 
-  for at in 0..fits_from.size {
-    fits_from[at] =
-      text.size <= path.size - at and fits_from[at + text.size] and path[at..].starts_with(text)
-  }
-}
+  match piece.kind {
+    :literal => for at in 0..fits_from.size {
+      invariant tracks(fits_from, 0, at, text, piece.from, path)
+      invariant tracks(fits_from, at, fits_from.size, text, piece.to, path)
 
-fn put_char_first(edit fits_from: [Bool], path: [u8]) {
-  proved require fits_from.size == path.size + 1
+      proof literal_fits(text, piece.from, piece.to, path, at)
+      size = piece.to - piece.from
+      fits_from[at] = size <= path.size - at
+        and fits_from[at + size]
+        and path[at..].starts_with(text[piece.from..piece.to])
+    }
+    :any_char => for at in 0..fits_from.size {
+      invariant tracks(fits_from, 0, at, text, piece.from, path)
+      invariant tracks(fits_from, at, fits_from.size, text, piece.to, path)
 
-  for at in 0..fits_from.size {
-    fits_from[at] =
-      path[at..].decode_char(0) is some((_, size)) and path[at] != '/' and fits_from[at + size]
-  }
-}
+      fits_from[at] =
+        path[at..].decode_char(0) is some((_, size)) and path[at] != '/' and fits_from[at + size]
+    }
+    :any_chars => for at in reverse 0..path.size {
+      invariant tracks(fits_from, 0, at, text, piece.to, path)
+      invariant tracks(fits_from, at, fits_from.size, text, piece.from, path)
 
-fn put_chars_first(edit fits_from: [Bool], path: [u8]) {
-  proved require fits_from.size == path.size + 1
+      if path[at] != '/' and fits_from[at + 1] { fits_from[at] = true }
+    }
+    :any_parts => {
+      var fits_from_next_part = false
+      proof double_stars_fit(text, piece.from, piece.to, path, path.size)
+      for at in reverse 0..path.size {
+        invariant tracks(fits_from, 0, at, text, piece.to, path)
+        invariant tracks(fits_from, at, fits_from.size, text, piece.from, path)
+        invariant fits_from_next_part == fits_after_slash(text[piece.from..], path[at..])
 
-  for at in reverse 0..path.size {
-    if path[at] != '/' and fits_from[at + 1] { fits_from[at] = true }
-  }
-}
-
-fn put_parts_first(edit fits_from: [Bool], path: [u8]) {
-  proved require fits_from.size == path.size + 1
-
-  var fits_from_next_part = false
-  for at in reverse 0..path.size {
-    if path[at] == '/' { fits_from_next_part = fits_from[at + 1] }
-    if fits_from_next_part { fits_from[at] = true }
+        proof double_stars_fit(text, piece.from, piece.to, path, at)
+        proof next_slash(text[piece.from..], path, at)
+        if path[at] == '/' { fits_from_next_part = fits_from[at + 1] }
+        if fits_from_next_part { fits_from[at] = true }
+      }
+    }
   }
 }

@@ -1,5 +1,7 @@
 // Why one test's last verdict no longer stands.
 
+part proofs/reasons
+
 import ./differences { compare, count_only_in, is_big_change }
 import ./names { Entry, Name }
 import ./patterns { Pattern }
@@ -106,6 +108,12 @@ pub proof fn equal_run_stands(one: Run, other: Run, now: Snapshot) {
     prove one.record.listings.has(group) and now.groups.has(group)
     prove have_same_members(seen, one.record.listings[group])
     prove have_same_members(one.record.listings[group], now.groups[group])
+  }
+
+  prove every pattern, seen in other.record.searches { is_result(seen, pattern, now) } by {
+    prove one.record.searches.has(pattern) and one.record.searches[pattern] == seen
+    prove is_result(one.record.searches[pattern], pattern, now)
+    prove every entry: Entry { seen.has(entry) == one.record.searches[pattern].has(entry) }
   }
 }
 
@@ -237,35 +245,48 @@ pub fn reasons_to_rerun(run: Run, now: Snapshot, current: Matches) -> List<Reaso
   claim is_brief(result)
   claim every reason in result { is_due(reason, run, now) }
   claim every reason: Reason { has_if_due(result, reason, run, now) } by {
-    prove every gap: Gap { has_if_due(result, :incomplete(gap), run, now) }
-    prove every item: Name { has_if_due(result, :changed(item), run, now) }
-    prove every item: Name { has_if_due(result, :removed(item), run, now) }
-    prove every group: Name { has_if_due(result, :group_removed(group), run, now) }
-    prove every name: Name { has_if_due(result, :appeared(name), run, now) }
-    prove every name: Name { has_if_due(result, :now_an_item(name), run, now) }
-    prove every name: Name { has_if_due(result, :now_a_group(name), run, now) }
-    prove every name: Name {
-      every item: Name { has_if_due(result, :shadows(name, item), run, now) }
-    }
-
-    prove every group: Name {
-      every member: Text { has_if_due(result, :member_added(group, member), run, now) }
-    }
-
-    prove every group: Name {
-      every member: Text { has_if_due(result, :member_removed(group, member), run, now) }
-    }
-
-    prove every group: Name { has_summary_if_due(result, group, run, now) }
-    prove every pattern: Pattern { explains_search(result, pattern, run, now) }
+    prove explains(result, :whole_run, run, now)
+    prove explains(result, :reads, run, now)
+    prove explains(result, :listings, run, now)
+    prove explains(result, :misses, run, now)
+    prove explains(result, :checks, run, now)
+    prove explains(result, :searches, run, now)
+    sources_explain_all(result, run, now)
   }
 
-  run_reasons(run)
+  about_names = run_reasons(run)
     + read_reasons(run, now)
     + listing_reasons(run, now)
     + miss_reasons(run, now)
     + check_reasons(run, now)
-    + search_reasons(run, now, current)
+  about_patterns = search_reasons(run, now, current)
+  prove is_brief(about_names)
+  proof still_brief_together(about_names, about_patterns)
+  about_names + about_patterns
+}
+
+// The part of a run that a reason comes from.
+type Source = whole_run | reads | listings | misses | checks | searches
+
+spec fn source_of(reason: Reason, run: Run) -> Source {
+  opaque
+  match reason {
+    :new_test | :failed | :unfinished | :incomplete(_) | :empty_record => :whole_run
+    :changed(_) => :reads
+    :removed(item) => if run.record.reads.has(item) { :reads } else { :checks }
+    :group_removed(group) => if run.record.listings.has(group) { :listings } else { :checks }
+    :member_added(_, _) | :member_removed(_, _) | :group_changed(_, _, _) => :listings
+    :appeared(_) | :shadows(_, _) => :misses
+    :now_an_item(_) | :now_a_group(_) => :checks
+    :match_added(_, _) | :match_removed(_, _) | :matches_changed(_, _, _) => :searches
+  }
+}
+
+// Whether these include every reason that's due from one part of the run.
+spec fn explains(reasons: [Reason], source: Source, run: Run, now: Snapshot) -> Bool {
+  every reason: Reason {
+    source_of(reason, run) != source or has_if_due(reasons, reason, run, now)
+  }
 }
 
 pub spec fn has_if_due(reasons: [Reason], reason: Reason, run: Run, now: Snapshot) -> Bool {
@@ -283,6 +304,8 @@ spec fn has_summary_if_due(reasons: [Reason], group: Name, run: Run, now: Snapsh
 // The reasons that hold whether or not anything has changed.
 fn run_reasons(run: Run) -> List<Reason> {
   claim result.is_empty() == is_complete_pass(run)
+  claim every reason in result { topic_of(reason) is none }
+  claim every now: Snapshot { explains(result, :whole_run, run, now) }
   claim result.has(:failed) == (run.verdict == :failed)
   claim result.has(:unfinished) == (run.verdict == :unfinished)
   claim result.has(:empty_record) == run.record.is_empty()
@@ -313,6 +336,8 @@ fn read_reasons(run: Run, now: Snapshot) -> List<Reason> {
     has_if_due(result, :changed(item), run, now) and has_if_due(result, :removed(item), run, now)
   }
 
+  claim explains(result, :reads, run, now)
+
   var reasons = List<Reason>()
   for item, seen in run.record.reads {
     match now.items.get(item) {
@@ -330,6 +355,7 @@ fn listing_reasons(run: Run, now: Snapshot) -> List<Reason> {
   claim every reason in result { topic_of(reason) is none | some(:members(_)) }
   claim every reason in result { is_due(reason, run, now) }
   claim every group, _ in run.record.listings { explains_listing(result, group, run, now) }
+  claim explains(result, :listings, run, now)
 
   var reasons = List<Reason>()
   for group, seen in run.record.listings {
@@ -404,6 +430,8 @@ fn miss_reasons(run: Run, now: Snapshot) -> List<Reason> {
       and every item in fallbacks { has_if_due(result, :shadows(name, item), run, now) }
   }
 
+  claim explains(result, :misses, run, now)
+
   var reasons = List<Reason>()
   for name, fallbacks in run.record.misses {
     if now.has(name) { reasons.append(appearance_reasons(name, fallbacks, now)) }
@@ -455,6 +483,8 @@ fn check_reasons(run: Run, now: Snapshot) -> List<Reason> {
       and (run.record.listings.has(name) or has_if_due(result, :group_removed(name), run, now))
   }
 
+  claim explains(result, :checks, run, now)
+
   var reasons = List<Reason>()
   for name, was_item in run.record.item_checks {
     if now.items.has(name) {
@@ -482,10 +512,29 @@ fn search_reasons(run: Run, now: Snapshot, current: Matches) -> List<Reason> {
   claim every reason in result { topic_of(reason) is some(:matches(_)) }
   claim every reason in result { is_due(reason, run, now) }
   claim every pattern, _ in run.record.searches { explains_search(result, pattern, run, now) }
+  claim explains(result, :searches, run, now) by { searches_are_explained(result, run, now) }
 
   var reasons = List<Reason>()
   for pattern, seen in run.record.searches {
-    reasons.append(match_reasons(pattern, seen, current[pattern]))
+    invariant every topic: Topic {
+      count_about(reasons, topic)
+        <= if topic is :matches(other) and not _rest.has(other) { 5 } else { 0 }
+    }
+
+    invariant every other, _ in run.record.searches {
+      _rest.has(other) or explains_search(reasons, other, run, now)
+    }
+
+    invariant reasons.is_empty() == every other, earlier in run.record.searches {
+      _rest.has(other) or is_result(earlier, other, now)
+    }
+
+    found = match_reasons(pattern, seen, current[pattern])
+    proof counts_of_matches(pattern, seen, current[pattern], now)
+    prove found.is_empty() == is_result(seen, pattern, now)
+    prove every reason in found { is_due(reason, run, now) }
+    prove explains_search(found, pattern, run, now)
+    reasons.append(found)
   }
 
   reasons
@@ -505,6 +554,34 @@ spec fn explains_search(reasons: [Reason], pattern: Pattern, run: Run, now: Snap
 }
 
 fn match_reasons(pattern: Pattern, seen: Set<Entry>, current: Set<Entry>) -> List<Reason> {
+  claim result.is_empty() == every entry: Entry { seen.has(entry) == current.has(entry) }
+  claim result.size <= 5
+  claim every reason in result { topic_of(reason) == :matches(pattern) }
+  claim if is_big_change(seen, current) {
+    result.size == 1
+      and result[0] is :matches_changed(searched, added, removed)
+      and searched == pattern
+      and added == count_only_in(current, seen)
+      and removed == count_only_in(seen, current)
+  }
+
+  claim is_big_change(seen, current) or every reason in result {
+    match reason {
+      :match_added(searched, entry) =>
+        searched == pattern and current.has(entry) and not seen.has(entry)
+      :match_removed(searched, entry) =>
+        searched == pattern and seen.has(entry) and not current.has(entry)
+      else => false
+    }
+  }
+
+  claim is_big_change(seen, current)
+    or every entry in current { seen.has(entry) or result.has(:match_added(pattern, entry)) }
+
+  claim is_big_change(seen, current) or every entry in seen {
+    current.has(entry) or result.has(:match_removed(pattern, entry))
+  }
+
   match compare(seen, current) {
     :few(added, removed) => removed.map(entry => Reason.match_removed(pattern, entry))
       + added.map(entry => Reason.match_added(pattern, entry))

@@ -62,6 +62,6 @@
 - A search by pattern is compared only with itself, and not with a read, listing, miss or check.
 - Views of different names aren't compared. A test that lists `g` without `x`, and then reads `g/x`,
   has a complete record. It's always rerun, with a reason such as "x was added to g".
-- A saved run is refused if it lacks a field, or has a name or a pattern that isn't in its one
-  spelling. But one that lacks all of the fields for checks and searches is taken to be from before
-  they existed, and reads as having none. Extra fields are ignored.
+- A saved run is refused if it has lost a field, or has a name or a pattern that isn't in its one
+  spelling. Extra fields are ignored. One with no checks or searches by pattern is saved just as it
+  was before they existed.

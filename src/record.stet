@@ -21,11 +21,15 @@ pub type Record {
   pub readonly misses: Map<Name, Set<Name>>,
   pub readonly gaps: Set<Gap>,
   // The answers that it got when it asked whether a name is an item, or whether it's a group.
-  pub readonly item_checks: Map<Name, Bool>,
-  pub readonly group_checks: Map<Name, Bool>,
+  pub readonly item_checks: Map<Name, Bool> = Map(),
+  pub readonly group_checks: Map<Name, Bool> = Map(),
   // Each pattern that it searched by, with all that it found.
-  pub readonly searches: Map<Pattern, Set<Entry>>,
+  pub readonly searches: Map<Pattern, Set<Entry>> = Map(),
+  question_count: Size = 0,
 }
+  claim @question_count == @item_checks.size + @group_checks.size + @searches.size,
+    "has lost a check or a search"
+
   claim every pub method { forgets_nothing(old self, self) }
 
   // This is said of the methods and not of every value, so that any saved record can still be read.
@@ -33,54 +37,12 @@ pub type Record {
     if not (old self).hides_conflict() { not @hides_conflict() }
   }
 
+// A saved record that has lost a field is refused and not trusted. The first four have no default.
+// Older records lack the others, so those are only saved if they hold something, and then
+// `question_count` shows the loss of any one.
+pub Record is Json { omits_defaults = true }
 pub Run is Json
 pub Gap is Json
-
-// A saved record that has lost a field is refused and not trusted. So no field has a default, and
-// those that older records lack have to be all there or all missing.
-pub data SavedRecord {
-  reads: Map<Name, Fingerprint>,
-  listings: Map<Name, Set<Text>>,
-  misses: Map<Name, Set<Name>>,
-  gaps: Set<Gap>,
-  item_checks: Map<Name, Bool>?,
-  group_checks: Map<Name, Bool>?,
-  searches: Map<Pattern, Set<Entry>>?,
-}
-
-pub SavedRecord is Json { null_is_none = false }
-
-pub Record is StandIn {
-  fn stand_in(self) -> SavedRecord {
-    SavedRecord {
-      reads: @reads,
-      listings: @listings,
-      misses: @misses,
-      gaps: @gaps,
-      item_checks: @item_checks,
-      group_checks: @group_checks,
-      searches: @searches,
-    }
-  }
-
-  rejection = "must have all of item_checks, group_checks and searches, or none of them"
-
-  fn from_stand_in(take saved: SavedRecord) -> Record? {
-    SavedRecord { reads, listings, misses, gaps, item_checks, group_checks, searches } = take saved
-    is_older = searches is none
-    if (item_checks is none) != is_older or (group_checks is none) != is_older { return none }
-
-    Record {
-      reads,
-      listings,
-      misses,
-      gaps,
-      item_checks: item_checks else Map(),
-      group_checks: group_checks else Map(),
-      searches: searches else Map(),
-    }
-  }
-}
 
 // Why a record can't be trusted to hold all that the test depends on.
 pub type Gap =
@@ -110,15 +72,7 @@ pub Gap is Shown {
 pub fn Record.new() -> Record {
   claim result.is_empty() and not result.has_gap()
 
-  Record {
-    reads: Map(),
-    listings: Map(),
-    misses: Map(),
-    gaps: Set(),
-    item_checks: Map(),
-    group_checks: Map(),
-    searches: Map(),
-  }
+  Record { reads: Map(), listings: Map(), misses: Map(), gaps: Set() }
 }
 
 // Records that the test read an item.
@@ -266,7 +220,12 @@ pub fn Record.searched_by_pattern(edit self, pattern: Str, found: [Text]) {
     Pattern.parse(pattern) == search or @searches.get(search) == (old @searches).get(search)
   }
 
-  claim identical(self, Record { ..old self, searches: @searches, gaps: @gaps })
+  claim identical(self, Record {
+    ..old self,
+    searches: @searches,
+    question_count: @question_count,
+    gaps: @gaps,
+  })
 
   search = Pattern.parse(pattern) else {
     @gaps.add(:bad_pattern(pattern))
@@ -293,6 +252,7 @@ pub fn Record.searched_by_pattern(edit self, pattern: Str, found: [Text]) {
     @gaps.add(:matches_changed_during_run(search))
   }
 
+  if not @searches.has(search) { @question_count += 1 }
   @searches[search] = seen
 }
 
@@ -310,7 +270,12 @@ pub fn Record.checked_item(edit self, name: Str, is_item: Bool) {
     Name.parse_below_top(name) == item or @item_checks.get(item) == (old @item_checks).get(item)
   }
 
-  claim identical(self, Record { ..old self, item_checks: @item_checks, gaps: @gaps })
+  claim identical(self, Record {
+    ..old self,
+    item_checks: @item_checks,
+    question_count: @question_count,
+    gaps: @gaps,
+  })
 
   item = Name.parse_below_top(name) else {
     @gaps.add(:bad_name(name))
@@ -319,6 +284,7 @@ pub fn Record.checked_item(edit self, name: Str, is_item: Bool) {
 
   saw_otherwise = if is_item { @saw_no_item(item) } else { @saw_item(item) }
   if saw_otherwise { @gaps.add(:changed_during_run(item)) }
+  if not @item_checks.has(item) { @question_count += 1 }
   @item_checks[item] = is_item
 }
 
@@ -336,7 +302,12 @@ pub fn Record.checked_group(edit self, name: Str, is_group: Bool) {
     Name.parse(name) == group or @group_checks.get(group) == (old @group_checks).get(group)
   }
 
-  claim identical(self, Record { ..old self, group_checks: @group_checks, gaps: @gaps })
+  claim identical(self, Record {
+    ..old self,
+    group_checks: @group_checks,
+    question_count: @question_count,
+    gaps: @gaps,
+  })
 
   group = Name.parse(name) else {
     @gaps.add(:bad_name(name))
@@ -345,6 +316,7 @@ pub fn Record.checked_group(edit self, name: Str, is_group: Bool) {
 
   saw_otherwise = if is_group { @saw_no_group(group) } else { @saw_group(group) }
   if saw_otherwise { @gaps.add(:changed_during_run(group)) }
+  if not @group_checks.has(group) { @question_count += 1 }
   @group_checks[group] = is_group
 }
 
@@ -359,12 +331,7 @@ pub fn Record.mark_incomplete(edit self, why: Str) {
 pub fn Record.is_empty(self) -> Bool {
   claim result == (@observation_count() == 0)
 
-  @reads.is_empty()
-    and @listings.is_empty()
-    and @misses.is_empty()
-    and @item_checks.is_empty()
-    and @group_checks.is_empty()
-    and @searches.is_empty()
+  @reads.is_empty() and @listings.is_empty() and @misses.is_empty() and @question_count == 0
 }
 
 fn Record.saw_item(self, name: Name) -> Bool { @reads.has(name) or @item_checks.get(name) == true }

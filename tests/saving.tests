@@ -2,7 +2,7 @@ import json
 import rerun { Record, Run, Snapshot, Verdict }
 import ../src/helpers { passed, snapshot_of }
 
-const saved_run = `{"verdict":"passed","record":{"reads":{"b":"1"},"listings":{"g":["x","y/"]},"misses":{"a":["b"]},"gaps":[{"reported":"no trace"}],"item_checks":{"i":true},"group_checks":{"j":false},"searches":{"p/*":[{"item":"p/x"},{"group":"p/y"}]}}}`
+const saved_run = `{"verdict":"passed","record":{"reads":{"b":"1"},"listings":{"g":["x","y/"]},"misses":{"a":["b"]},"gaps":[{"reported":"no trace"}],"item_checks":{"i":true},"group_checks":{"j":false},"searches":{"p/*":[{"item":"p/x"},{"group":"p/y"}]},"question_count":3}}`
 
 // As it was saved before records had checks or searches by pattern.
 const older_run = `{"verdict":"passed","record":{"reads":{"a":"1"},"listings":{"g":["x"]},"misses":{"m":[]},"gaps":[]}}`
@@ -73,7 +73,7 @@ type Call =
   | checked_group(Spelling, Bool)
   | mark_incomplete(Text)
 
-test "any run reads back the same" (calls: List<Call>, verdict: Verdict) {
+fn run_of(calls: [Call], verdict: Verdict) -> Run {
   var record = Record()
   for call in calls {
     match call {
@@ -92,10 +92,30 @@ test "any run reads back the same" (calls: List<Call>, verdict: Verdict) {
     }
   }
 
-  run = Run { verdict, record }
+  Run { verdict, record }
+}
+
+test "any run reads back the same" (calls: List<Call>, verdict: Verdict) {
+  run = run_of(calls, verdict)
   saved = json.encode(run)
   expect json.decode<Run>(saved) == run
   expect json.encode(json.decode<Run>(saved)) == saved
+}
+
+test "any saved run is refused with any one field taken out" (calls: List<Call>, verdict: Verdict) {
+  saved = json.parse(json.encode(run_of(calls, verdict)))
+  for field in saved.root().entries() {
+    var damaged = saved.tree()
+    _ = damaged.remove(field.name)
+    expect json.try_decode<Run>(damaged.json()) is none
+  }
+
+  for field in saved.at("record").entries() {
+    var record = saved.at("record").tree(), damaged = saved.tree()
+    _ = record.remove(field.name)
+    _ = damaged.put("record", record)
+    expect json.try_decode<Run>(damaged.json()) is none
+  }
 }
 
 test "a saved run that has lost a field is refused" {
@@ -109,6 +129,7 @@ test "a saved run that has lost a field is refused" {
     "item_checks",
     "group_checks",
     "searches",
+    "question_count",
   )
   expect json.try_decode<Run>(saved_run.replace(field, "other")) is none
 }
@@ -119,6 +140,16 @@ test "an older run still reads, and is judged as it was" {
   expect rerun.plan(["t"], runs, before, before).skipped == ["t"]
   expect rerun.plan(["t"], runs, before, snapshot_of("a=1 g/x=1 m=1")).reruns["t"]
     == [:appeared("m")]
+}
+
+test "a run with no checks or searches is saved as it was before" {
+  run = passed(record => {
+    record.read("a", "1")
+    record.listed("g", ["x"])
+    record.missed("m")
+  })
+
+  expect json.encode(run) == older_run and json.decode<Run>(older_run) == run
 }
 
 test "an older run that has lost a field is still refused" {

@@ -1,8 +1,9 @@
 // Laws about several calls. This file is only here for its proofs, so users can't import it.
 
 import json
-import ./rerun { Entry, Name, Record, Run, Snapshot, Verdict }
+import ./rerun { Entry, Name, Pattern, Record, Run, Snapshot, Verdict }
 import ./src/changes { change_of, watches, watching_tells_apart }
+import ./src/patterns { matches }
 import ./src/reasons { equal_run_stands, still_stands }
 import ./src/record { forgets_nothing }
 import ./src/snapshot { SavedSnapshot, has_groups_of, loses_nothing, restores }
@@ -73,6 +74,64 @@ spec fn creates(call: SnapshotCall, name: Name) -> Bool {
       Name.parse(text) is some(added) and (added == name or added.is_inside(name))
     :save_and_read => false
   }
+}
+
+// So does creating an item or a group that matches a test's pattern, and that its search didn't
+// find, or one that it checked for and was told wasn't there.
+pub fn ask_then_create(
+  entry: Entry,
+  take earlier: Record,
+  question: RecordCall,
+  later_calls: [RecordCall],
+  take others: Snapshot,
+  creation: SnapshotCall,
+  later_additions: [SnapshotCall],
+  suite: Suite,
+) -> Bool {
+  proved require asks_in_vain(question, entry) and creates_entry(creation, entry)
+  proved require suite.tests.has(suite.test)
+  claim succeeds == suite.tests.all_distinct(test => test)
+  claim if succeeds { result }
+
+  var record = earlier, now = others
+  record_call(edit record, question)
+  record_calls(edit record, later_calls)
+  prove record.has_gap() or rules_out(record, entry)
+  snapshot_call(edit now, creation)
+  snapshot_calls(edit now, later_additions)
+  prove now.has_entry(entry)
+  is_selected(record, now, suite)
+}
+
+spec fn asks_in_vain(call: RecordCall, entry: Entry) -> Bool {
+  match call {
+    :searched_by_pattern(text, found) => Pattern.parse(text) is some(pattern)
+      and matches(pattern, entry)
+      and every name in found { Entry.parse(name) != entry }
+    :checked_item(text, false) => entry is :item(name) and Name.parse(text) == name
+    :checked_group(text, false) => entry is :group(name) and Name.parse(text) == name
+    else => false
+  }
+}
+
+// Whether the call adds this very item, or this group or something inside it.
+spec fn creates_entry(call: SnapshotCall, entry: Entry) -> Bool {
+  match entry {
+    :item(name) => name != "." and call is :add(text, _) and Name.parse(text) == name
+    :group(name) => match call {
+      :add(text, _) => Name.parse(text) is some(added) and added.is_inside(name)
+      else => creates(call, name)
+    }
+  }
+}
+
+// Whether a search or a check in the record says that this isn't there.
+spec fn rules_out(record: Record, entry: Entry) -> Bool {
+  (any pattern, seen in record.searches { matches(pattern, entry) and not seen.has(entry) })
+    or match entry {
+      :item(name) => record.item_checks.get(name) == false
+      :group(name) => record.group_checks.get(name) == false
+    }
 }
 
 // So does changing an item that it read.
@@ -156,6 +215,10 @@ fn record_call(edit record: Record, call: RecordCall) {
     if looks_in_vain(call, name) { record.misses.has(name) or record.has_gap() }
   }
 
+  claim every entry: Entry {
+    if asks_in_vain(call, entry) { rules_out(record, entry) or record.has_gap() }
+  }
+
   match call {
     :read(name, fingerprint) => record.read(name, fingerprint)
     :listed(name, members) => record.listed(name, members)
@@ -200,6 +263,10 @@ fn snapshot_call(edit now: Snapshot, call: SnapshotCall) {
   claim loses_nothing(old now, now)
   claim every name: Name {
     if creates(call, name) { now.has(name) }
+  }
+
+  claim every entry: Entry {
+    if creates_entry(call, entry) { now.has_entry(entry) }
   }
 
   match call {

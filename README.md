@@ -1,9 +1,9 @@
 # rerun
 
 A Stet package that decides which earlier test verdicts still stand after a change. You give it
-what each test read, listed or failed to find in its last run, and the current fingerprints. It
-returns the tests to rerun, with reasons, and the changed items that no test watches. It does no
-input or output: your runner traces the tests and hashes the items.
+what each test read, listed, searched for, checked or failed to find in its last run, and the
+current fingerprints. It returns the tests to rerun, with reasons, and the changed items that no
+test watches. It does no input or output: your runner traces the tests and hashes the items.
 
 Add it to your project with `stet add PATH/TO/THIS/FOLDER local/rerun`.
 
@@ -54,29 +54,106 @@ the same name as `a/b`. Resolve absolute paths and `..` yourself, since they are
 |-|-|
 | `snapshot.add(name, fingerprint)` | This item exists, and so do its groups. It fails for a bad name, or a second, different fingerprint. |
 | `snapshot.add_group(name)` | This group exists, even if it's empty. |
-| `record.read(name, fingerprint)` | The test read this item, or checked that it was there. |
-| `record.listed(name, members)` | It listed this group, or checked that it was there. Give each direct member's own name, and not its path, `.` or `..`. Those that are groups end with a slash, as in `["a.json", "old/"]`. |
+| `record.read(name, fingerprint)` | The test read this item. |
+| `record.listed(name, members)` | It listed this group. Give each direct member's own name, and not its path, `.` or `..`. Those that are groups end with a slash, as in `["a.json", "old/"]`. |
 | `record.missed(name)` | It looked for an item or a group, and there was neither. |
 | `record.searched(tried, found, fingerprint)` | It missed each of `tried`, and then read `found`. |
+| `record.searched_by_pattern(pattern, found)` | It searched by this pattern. Give the full names of all that it found, in any order, or none. Those that are groups end with a slash. |
+| `record.checked_item(name, is_item)` | It asked whether this is an item, and got this answer. |
+| `record.checked_group(name, is_group)` | It asked whether this is a group, and got this answer. |
 | `record.mark_incomplete(why)` | It depends on something that wasn't traced, so it must be run again. |
 | `rerun.plan(tests, runs, before, now)` | Returns `reruns`, `skipped` and `unwatched`. It fails if two tests have the same name. |
 
 A verdict is `:passed`, `:failed` or `:unfinished`. A `Reason` can be printed, or matched by its case
 (src/reasons.stet). `before` is only used to find unwatched changes. To keep runs and snapshots for
-next time, use `json.encode` and `json.decode`.
+next time, use `json.encode` and `json.decode`. Runs that were saved before there were checks and
+searches by pattern still read. Don't give newer runs to a version from before then, which would
+ignore both, and could skip a test that they should select.
 
 A test gets a reason for each member that was added to or removed from a group that it listed, up to
 five for each group. For six or more it gets one `:group_changed(group, added, removed)` instead,
 which prints as `the group gen has changed: 1000 added, 0 removed`.
 
-A test *watches* a changed item in just three ways:
+A test *watches* a changed item in just five ways:
 
 - It read that item.
 - It looked in vain for that very name.
 - The item was created or removed, and the test listed the group that it's directly in.
+- The item was created or removed, and the test asked whether that very name is an item.
+- The item was created or removed, and it matches a pattern that the test searched by.
 
 So if `deploy/prod.sh` is created along with its group, a test that listed `.` is rerun, and the
 item is still reported as unwatched.
+
+## Searches by pattern, and checks
+
+A record that claims more than its test saw gets the test rerun for nothing. So record the narrowest
+thing that's true:
+
+| If the test | Use | In place of |
+|-|-|-|
+| Lists a folder only to pick out some names, as a glob or an import does | `searched_by_pattern` | `listed`, which any new member selects |
+| Only asks whether a file or a folder is there | `checked_item` or `checked_group` | `read` or `listed`, which depend on what it holds |
+| Looks for a file, and passes over a folder of that name, or the reverse | The same, with `false` | `missed`, which says that there was neither |
+
+Neither depends on contents, so also record each item that the test goes on to read.
+
+```stet
+import local/rerun { Record, Run, Snapshot }
+
+fn main() {
+  var before = Snapshot()
+  before.add("fx/a.json", "5e0a")
+  before.add("data/big.bin", "9f2c")
+
+  var record = Record()
+  record.searched_by_pattern("fx/*.json", ["fx/a.json"])
+  record.read("fx/a.json", "5e0a")
+  record.checked_item("data/big.bin", true)
+  record.checked_group("plugins", false)
+
+  var runs = Map<Text, Run>()
+  runs["fixtures"] = Run { verdict: :passed, record }
+
+  var now = Snapshot()
+  now.add("fx/a.json", "5e0a")
+  now.add("fx/b.json", "77b0")
+  now.add("fx/README", "c3e1")
+  now.add("data/big.bin", "41d8")
+  now.add_group("plugins")
+
+  plan = rerun.plan(["fixtures"], runs, before: before, now: now)
+  for name, reasons in plan.reruns {
+    for reason in reasons { Console.print("run {name}: {reason}") }
+  }
+
+  for item, change in plan.unwatched { Console.print("unwatched: {item} was {change.name}") }
+}
+```
+
+```text
+run fixtures: plugins is now a group
+run fixtures: fx/b.json now matches fx/*.json
+unwatched: fx/README was created
+unwatched: data/big.bin was edited
+```
+
+A check stands while its answer is the same. A search stands while the same names match, whether or
+not the groups along the way exist. A pattern is spelled like a name, so `./a//*.json` is
+`a/*.json`.
+
+- Within a part, `*` stands for any characters or none, and `?` for one Unicode code point. Both
+  match a leading dot.
+- A part that's just `**` stands for any number of parts, even none, so `a/**` matches `a` too.
+- It matches both items and groups, or only groups if it ends with a slash. It never matches `.`.
+
+`found` has to be all that match by these rules. If your glob leaves out hidden files or folders,
+add them, or the test will always be rerun. A record is incomplete if a pattern is a bad name for an
+item, holds `[`, `{` or `\`, or has `**` within a longer part. For `*.{c,h}`, record two searches.
+
+A test gets a reason for each name that now matches or no longer does, up to five for each pattern.
+For six or more it gets one `:matches_changed(pattern, added, removed)` instead, which prints as
+`the matches of fx/*.json have changed: 6 added, 0 removed`.
 
 ## What your runner has to get right
 
@@ -91,29 +168,36 @@ item is still reported as unwatched.
 ## What's proved
 
 - A test is skipped exactly when it passed, its record is complete and not empty, and all of its
-  reads, listings and misses match the snapshot. So new tests and those with incomplete records are
-  always run.
+  reads, listings, misses, checks and searches would get the same answers from the snapshot. So new
+  tests and those with incomplete records are always run.
+- A plan finds just the items and groups that a pattern matches, by the rules above. So the index
+  that spares it from trying them all overlooks none.
 - Each test is either rerun or skipped, in the order given. One that's rerun has at least one
   reason. Every reason is true, counts included. It gets each one that's true of it, whatever its
-  verdict, except that a change to a group's members is given only as a summary if six or more came
-  or went, and otherwise only member by member.
-- No test gets more than five reasons about the members of one group that it listed. Reasons about
-  names that it read or missed in that group are extra.
+  verdict, except that a change to a group's members or a pattern's matches is given only as a
+  summary if six or more came or went, and otherwise only one by one.
+- No test gets more than five reasons about the members of one group that it listed, or about the
+  matches of one pattern. Reasons about names that it read, missed or checked are extra, and so are
+  the causes of an incomplete record.
 - Creating an item or a group under a name that a test looked for in vain, by `missed` or by
-  `searched`, selects that test. So does changing an item that it read. Both hold whatever else is
-  recorded or added, before or after, and if the runs and the snapshot are saved and read back
-  (proved.stet).
+  `searched`, selects that test. So does creating one that matches its pattern and that it didn't
+  find, or one that a check said wasn't there. So does changing an item that it read. These hold
+  whatever else is recorded or added, before or after, and if the runs and the snapshot are saved
+  and read back (proved.stet).
 - Two spellings are the same name exactly when they have the same parts, leaving out empty ones and
   `.`. A spelling is refused exactly when it starts with a slash or has a `..` part, except that `.`
-  itself can't be an item or be missed.
-- A record becomes incomplete exactly when it's marked so, is given a bad name or member, or is
-  given two views of one name: two fingerprints, two listings, or both found and missed. It then
-  keeps each of those causes. No member that a snapshot could list counts as bad.
+  itself can't be an item or be missed. A pattern that's accepted is spelled in the same way, and
+  keeps a slash at its end.
+- A record becomes incomplete exactly when it's marked so, is given a bad name, member or pattern,
+  or a found name that doesn't match, or is given two results for one pattern or two views of one
+  name. Two views are two fingerprints, listings or answers to one question; a miss with a read, a
+  listing or a yes; "not an item" with a read; or "not a group" with a listing. It then keeps each
+  of those causes. No member that a snapshot could list counts as bad.
 - A complete record holds all the observations that it was given, and no record holds any others.
 - A snapshot holds just the items and groups that were added, and the groups that they're in. Each
   group lists all of its direct members, and nothing else.
 - An item is reported as unwatched exactly when it has changed and no test watches it in one of the
-  three ways above.
+  five ways above.
 - No change slips by: if every test could be skipped before an item changed, then afterward the item
   is reported or some test is rerun.
 - Runs that are saved as JSON read back the same. So do a snapshot's items, groups and members,
@@ -127,15 +211,24 @@ or that a fingerprint changes whenever its item does.
 ## What's only tested
 
 - That each member which no group could have is found to be bad.
-- The words for each reason and error, and which cause an incomplete record gives for a bad name, a
-  bad member or two views.
-- That no reason is given twice.
-- The exact JSON that's saved, and that it's refused if it's cut short, lacks a field, repeats an
+- Which patterns are bad.
+- The words for each reason and error, and which cause an incomplete record gives for something bad
+  or for two views.
+- That no reason is given twice, such as "is gone" for an item that was both read and checked.
+- How long a plan takes, whatever its patterns.
+- The exact JSON that's saved, and that it's refused if it's cut short, has lost a field, repeats an
   item or misspells a name. There's no checksum, so other damage can go unnoticed.
+- That runs from before checks and searches by pattern still read.
 - That `json.encode` and `json.decode` take a snapshot through the saved form that its proof is
   about.
 
 Plans, with all of their reasons, are also compared with a model that runs imaginary tests again
-after each change. A plan for 200,000 items and 20,000 tests, with 2 million observations, takes
-about a second (test/large.stet). If 20,000 tests each listed a group of one item, and 10,000 are
-added to it, the plan takes about 10 ms, and the whole program 20 MB (test/big_change.stet).
+after each change, and patterns with a plain matcher. A plan for 200,000 items and 20,000 tests,
+with 2 million observations, takes about a second (test/large.stet). If 20,000 tests each listed a
+group of one item, and 10,000 are added to it, the plan takes about 10 ms, and the whole program
+22 MB (test/big_change.stet).
+
+If 20,000 tests each have a pattern of their own among 200,000 items, a plan takes about 0.3 s
+(test/searches.stet). A pattern is tried once however many tests share it, and only on the names
+that have its rarest run of plain text, such as `conftest.py`. So one with little plain text, such
+as `**/*`, is tried on them all. Trying it takes at most its length times the name's.

@@ -161,6 +161,11 @@ pub Entry is Shown {
 
 // Reads a name below the top group, which is a group's if it ends with a slash.
 pub fn Entry.parse(text: Str) -> Entry? {
+  claim (result is none) == (Name.parse_below_top(text) is none)
+  claim if result is some(entry) {
+    Name.parse_below_top(text) == entry.name() and (entry is :group(_)) == text.ends_with("/")
+  }
+
   name = try Name.parse_below_top(text)
   if text.ends_with("/") { :group(name) } else { :item(name) }
 }

@@ -18,7 +18,15 @@ fn is_pattern(text: Str) -> Bool {
     and stem.split('/').all(part => part == "**" or not part.contains("**"))
 }
 
-pub fn Pattern.parse(text: Str) -> Pattern? { Pattern.of("{try Entry.parse(text)}") }
+pub fn Pattern.parse(text: Str) -> Pattern? {
+  // It's spelled like a name, and keeps a slash at its end.
+  claim if result is some(pattern) {
+    Name.parse_below_top(text) is some(name)
+      and Str(pattern) == if text.ends_with("/") { Str(name) + "/" } else { Str(name) }
+  }
+
+  Pattern.of("{try Entry.parse(text)}")
+}
 
 // The rule for what a pattern matches. The matcher below is proved to follow it.
 pub spec fn matches(pattern: Pattern, entry: Entry) -> Bool {

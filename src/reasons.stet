@@ -245,7 +245,7 @@ pub fn reasons_to_rerun(run: Run, now: Snapshot, current: Matches) -> List<Reaso
   claim is_brief(result)
   claim every reason in result { is_due(reason, run, now) }
   claim every reason: Reason { has_if_due(result, reason, run, now) } by {
-    prove explains(result, :whole_run, run, now)
+    whole_run_is_explained(result, run, now)
     prove explains(result, :reads, run, now)
     prove explains(result, :listings, run, now)
     prove explains(result, :misses, run, now)
@@ -305,7 +305,6 @@ spec fn has_summary_if_due(reasons: [Reason], group: Name, run: Run, now: Snapsh
 fn run_reasons(run: Run) -> List<Reason> {
   claim result.is_empty() == is_complete_pass(run)
   claim every reason in result { topic_of(reason) is none }
-  claim every now: Snapshot { explains(result, :whole_run, run, now) }
   claim result.has(:failed) == (run.verdict == :failed)
   claim result.has(:unfinished) == (run.verdict == :unfinished)
   claim result.has(:empty_record) == run.record.is_empty()

@@ -248,6 +248,12 @@ pub fn Record.searched_by_pattern(edit self, pattern: Str, found: [Text]) {
     seen.add(entry)
   }
 
+  // These steps make the proof of when there's a gap quick and steady.
+  prove all_match(search, found) and are_spelled(seen, found)
+  prove if @searches.get(search) is some(earlier) {
+    (earlier == seen) == are_spelled(earlier, found)
+  }
+
   if @searches.get(search) is some(earlier) and earlier != seen {
     @gaps.add(:matches_changed_during_run(search))
   }

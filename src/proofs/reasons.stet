@@ -9,6 +9,14 @@ proof fn sources_explain_all(reasons: [Reason], run: Run, now: Snapshot) {
   claim every reason: Reason { has_if_due(reasons, reason, run, now) }
 }
 
+proof fn whole_run_is_explained(reasons: [Reason], run: Run, now: Snapshot) {
+  require run.verdict != :failed or reasons.has(:failed)
+  require run.verdict != :unfinished or reasons.has(:unfinished)
+  require run.record.observation_count() > 0 or reasons.has(:empty_record)
+  require every gap in run.record.gaps { reasons.has(:incomplete(gap)) }
+  claim explains(reasons, :whole_run, run, now)
+}
+
 proof fn searches_are_explained(reasons: [Reason], run: Run, now: Snapshot) {
   require every pattern, _ in run.record.searches { explains_search(reasons, pattern, run, now) }
   claim explains(reasons, :searches, run, now)

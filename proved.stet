@@ -235,8 +235,6 @@ fn record_calls(edit record: Record, calls: [RecordCall]) {
   claim forgets_nothing(old record, record)
 
   for call in calls {
-    invariant forgets_nothing(old record, record)
-
     spec before = record
     record_call(edit record, call)
     proof still_forgets_nothing(old record, before, record)

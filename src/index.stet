@@ -51,7 +51,6 @@ pub fn Clues.add(edit self, clue: [u8]) {
   var hash = empty_hash
   for at, byte in clue {
     invariant hash == hash_of(clue, at)
-    invariant every size in 1..=at { @starts.has(hash_of(clue, size)) }
 
     hash = extended(hash, byte)
     @starts.add(hash)
@@ -117,18 +116,7 @@ pub fn Index.new(clues: Clues, entries: [Entry]) -> Index {
   }
 
   var index = Index { positions: Map() }
-  for at, entry in entries {
-    invariant index.is_within(entries.size)
-    invariant every clue: List<u8> {
-      every earlier in 0..at {
-        if clues.has(clue) and has_clue(entries[earlier], clue) {
-          index.lists(hash_of(clue, clue.size), earlier)
-        }
-      }
-    }
-
-    index.add(at, clues.found_in(entry))
-  }
+  for at, entry in entries { index.add(at, clues.found_in(entry)) }
 
   index
 }

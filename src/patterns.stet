@@ -81,7 +81,6 @@ pub fn Matcher.new(pattern: Pattern) -> Matcher {
   text = concat([Str(pattern).trim_suffix("/"), "/"])
   var pieces = List<Piece>(), done: Size = 0
   while done < text.size {
-    invariant done <= text.size and are_pieces(pieces, text, done)
     decreases text.size - done
 
     piece = piece_at(text, done)
@@ -99,7 +98,6 @@ fn piece_at(text: [u8], from: Size) -> Piece {
   // Several double stars in a row make one piece.
   var to = from
   while text[to..].starts_with("**/") {
-    invariant from <= to <= text.size and are_double_stars(text, from, to)
     decreases text.size - to
 
     to += 3
@@ -109,11 +107,7 @@ fn piece_at(text: [u8], from: Size) -> Piece {
   if text[from] == '*' { return Piece { kind: :any_chars, from, to: from + 1 } }
   if text[from] == '?' { return Piece { kind: :any_char, from, to: from + 1 } }
 
-  while to < text.size and text[to] is not '*' | '?' {
-    invariant from <= to <= text.size and is_plain(text, from, to)
-
-    to += 1
-  }
+  while to < text.size and text[to] is not '*' | '?' { to += 1 }
 
   Piece { kind: :literal, from, to }
 }
@@ -153,7 +147,6 @@ fn Matcher.fits_path(self, path: [u8]) -> Bool {
   var fits_from = List.filled(path.size + 1, false)
   fits_from[path.size] = true
   for number, piece in reverse @pieces {
-    invariant fits_from.size == path.size + 1
     invariant tracks(fits_from, 0, fits_from.size, @text, size_of(@pieces, number), path)
 
     put_first(piece, @text, path, edit fits_from)
@@ -176,8 +169,9 @@ fn put_first(piece: Piece, text: [u8], path: [u8], edit fits_from: [Bool]) {
 
   match piece.kind {
     :literal => for at in 0..fits_from.size {
+      // Each loop changes the flags in place, so those it hasn't reached are still the old ones.
       invariant tracks(fits_from, 0, at, text, piece.from, path)
-      invariant tracks(fits_from, at, fits_from.size, text, piece.to, path)
+        and tracks(fits_from, at, fits_from.size, text, piece.to, path)
 
       proof literal_fits(text, piece.from, piece.to, path, at)
       size = piece.to - piece.from
@@ -186,15 +180,11 @@ fn put_first(piece: Piece, text: [u8], path: [u8], edit fits_from: [Bool]) {
         and path[at..].starts_with(text[piece.from..piece.to])
     }
     :any_char => for at in 0..fits_from.size {
-      invariant tracks(fits_from, 0, at, text, piece.from, path)
-      invariant tracks(fits_from, at, fits_from.size, text, piece.to, path)
-
       fits_from[at] =
         path[at..].decode_char(0) is some((_, size)) and path[at] != '/' and fits_from[at + size]
     }
     :any_chars => for at in reverse 0..path.size {
       invariant tracks(fits_from, 0, at, text, piece.to, path)
-      invariant tracks(fits_from, at, fits_from.size, text, piece.from, path)
 
       if path[at] != '/' and fits_from[at + 1] { fits_from[at] = true }
     }
@@ -202,12 +192,10 @@ fn put_first(piece: Piece, text: [u8], path: [u8], edit fits_from: [Bool]) {
       var fits_from_next_part = false
       proof double_stars_fit(text, piece.from, piece.to, path, path.size)
       for at in reverse 0..path.size {
-        invariant tracks(fits_from, 0, at, text, piece.to, path)
         invariant tracks(fits_from, at, fits_from.size, text, piece.from, path)
         invariant fits_from_next_part == fits_after_slash(text[piece.from..], path[at..])
 
         proof double_stars_fit(text, piece.from, piece.to, path, at)
-        proof next_slash(text[piece.from..], path, at)
         if path[at] == '/' { fits_from_next_part = fits_from[at + 1] }
         if fits_from_next_part { fits_from[at] = true }
       }

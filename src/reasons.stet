@@ -531,7 +531,6 @@ fn search_reasons(run: Run, now: Snapshot, current: Matches) -> List<Reason> {
     found = match_reasons(pattern, seen, current[pattern])
     proof counts_of_matches(pattern, seen, current[pattern], now)
     prove found.is_empty() == is_result(seen, pattern, now)
-    prove every reason in found { is_due(reason, run, now) }
     prove explains_search(found, pattern, run, now)
     reasons.append(found)
   }

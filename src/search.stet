@@ -88,7 +88,6 @@ fn matches_of(matcher: Matcher, entries: [Entry], index: Index) -> Set<Entry> {
 
   var found = Set<Entry>()
   for tried, at in candidates {
-    invariant every entry in found { entries.has(entry) and matches(matcher.pattern, entry) }
     invariant every earlier in candidates[..tried] {
       if matches(matcher.pattern, entries[earlier]) { found.has(entries[earlier]) }
     }

@@ -56,16 +56,6 @@ spec fn fits_an_end(pattern: [u8], path: [u8]) -> Bool {
   any at in 0..=path.size { fits(pattern, path[at..]) }
 }
 
-proof fn next_slash(pattern: [u8], path: [u8], at: Int) {
-  require 0 <= at < path.size
-  claim fits_after_slash(pattern, path[at..])
-    == if path[at] == '/' {
-      fits(pattern, path[at + 1..])
-    } else {
-      fits_after_slash(pattern, path[at + 1..])
-    }
-}
-
 proof fn literal_fits(text: [u8], from: Int, to: Int, path: [u8], at: Int) {
   require 0 <= from <= to <= text.size, is_plain(text, from, to), 0 <= at <= path.size
   claim fits(text[from..], path[at..])
@@ -98,9 +88,7 @@ proof fn piece_leads_on(piece: Piece, text: [u8], path: [u8], at: Int) {
 
   match piece.kind {
     :literal => literal_fits(text, piece.from, piece.to, path, at)
-    :any_char => {
-      prove fits(text[piece.to..], path[at + utf8_width(path[at])..])
-    }
+    :any_char => {}
     :any_chars => if not fits(text[piece.to..], path[at..]) {
       piece_leads_on(piece, text, path, at + 1)
     }
@@ -121,9 +109,7 @@ proof fn rest_fits_an_end(matcher: Matcher, number: Int, path: [u8]) {
 
   decreases number
 
-  if number == 0 {
-    prove fits(matcher.text, path) == fits(matcher.text[0..], path[0..])
-  } else {
+  if number > 0 {
     rest_fits_an_end(matcher, number - 1, path)
     earlier = matcher.pieces[number - 1]
     prove every at in 0..=path.size {

@@ -33,12 +33,6 @@ proof fn still_brief_together(about_names: [Reason], about_patterns: [Reason]) {
   require every reason in about_names { topic_of(reason) is none | some(:members(_)) }
   require every reason in about_patterns { topic_of(reason) is some(:matches(_)) }
   claim is_brief(about_names + about_patterns)
-
-  prove every topic: Topic {
-    count_about(about_names, topic) == 0 or count_about(about_patterns, topic) == 0
-  } by {
-    cases topic
-  }
 }
 
 // Counting among the matches that were found gives the same as counting in the whole snapshot.

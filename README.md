@@ -202,8 +202,8 @@ For six or more it gets one `:matches_changed(pattern, added, removed)` instead,
   is reported or some test is rerun.
 - Runs that are saved as JSON read back the same. So do a snapshot's items, groups and members,
   though the groups and members may be in another order.
-- No call panics or loops forever, unless memory runs out. `stet add` still mentions one loop that
-  may not terminate, since it doesn't look at the proof that it does.
+- No call panics or loops forever, unless memory runs out. `stet add` still mentions three guards
+  and two loops, since it doesn't look at the proofs that rule them out.
 
 The proofs start from what your runner gives the package. They can't show that it traced everything,
 or that a fingerprint changes whenever its item does.
@@ -228,7 +228,7 @@ with 2 million observations, takes about a second (test/large.stet). If 20,000 t
 group of one item, and 10,000 are added to it, the plan takes about 10 ms, and the whole program
 22 MB (test/big_change.stet).
 
-If 20,000 tests each have a pattern of their own among 200,000 items, a plan takes about 0.3 s
+If 20,000 tests each have a pattern of their own among 200,000 items, a plan takes about 0.2 s
 (test/searches.stet). A pattern is tried once however many tests share it, and only on the names
 that have its rarest run of plain text, such as `conftest.py`. So one with little plain text, such
 as `**/*`, is tried on them all. Trying it takes at most its length times the name's.

@@ -1,4 +1,5 @@
-// Plans 20,000 tests that each have patterns of their own, among 200,000 items.
+// Plans 20,000 tests that each have patterns of their own, among 200,000 items. Then plans some
+// patterns that would make a backtracking matcher hang.
 
 import json
 import rerun { Plan, Record, Run, Snapshot }
@@ -45,12 +46,17 @@ fn runs_of(layout: Layout) -> Map<Text, Run> {
   json.decode<Map<Text, Run>>(json.encode(runs))
 }
 
-fn timed_plan(runs: Map<Text, Run>, before: Snapshot, now: Snapshot) -> Plan {
+fn timed_plan(
+  runs: Map<Text, Run>,
+  before: Snapshot,
+  now: Snapshot,
+  limit: Duration = 10s,
+) -> Plan {
   started = Clock.monotonic()
   plan = rerun.plan(runs.keys(), runs, before, now)
   elapsed = Clock.monotonic() - started
   Console.print("  planned in {elapsed}")
-  if elapsed > 10s { fail WrongPlan { detail: "it took {elapsed}" } }
+  if elapsed > limit { fail WrongPlan { detail: "it took {elapsed}" } }
   plan
 }
 
@@ -99,10 +105,31 @@ fn try_layout(layout: Layout) {
   }
 }
 
+// Each piece is repeated and then followed by `end`, and the pattern finds nothing.
+fn try_repeats(repeats: Size, end: Str, now: Snapshot, limit: Duration) {
+  Console.print("{repeats} repeats")
+  var record = Record()
+  for piece in ["*a", "**/a/", "**/", "*?", "**/*/"] {
+    record.searched_by_pattern("{piece.repeat(repeats)}{end}", [])
+  }
+
+  runs: Map<Text, Run> = Map.of_pairs([("t", Run { verdict: :passed, record })])
+  expect_counts(timed_plan(runs, now, now, limit), 0, 0)
+}
+
 fn main() {
-  try_layout(Layout { item: "app/gG/mM.py", pattern: "app/gG/mM.*", new_match: "app/g7/m3.so" })
+  app = Layout { item: "app/gG/mM.py", pattern: "app/gG/mM.*", new_match: "app/g7/m3.so" }
+  try_layout(app)
 
   // These don't start with a small group that would hold all of their matches.
   try_layout(Layout { item: "app/gG/mM.py", pattern: "**/gG/mM.*", new_match: "g7/m3.so" })
   try_layout(Layout { item: "fx/in_G_M.json", pattern: "fx/*_G_M.*", new_match: "fx/out_7_3.txt" })
+
+  var repetitive = Snapshot()
+  repetitive.add("a".repeat(200), "1")
+  repetitive.add("{"a/".repeat(59)}a", "1")
+  try_repeats(30, "b", repetitive, 1s)
+
+  // Every item has the plain text of most of these huge patterns, so those are tried on each one.
+  try_repeats(100_000, "?y?", project(app), 10s)
 }

@@ -1,14 +1,17 @@
 # Notes
 
 ## Open questions
-- Should a no to "is `.` a group" make a record incomplete? The ticket doesn't list it among the
-  causes, so it's recorded, and its test is always rerun with ". is now a group".
-- Does the limit of five reasons about a pattern count the causes of an incomplete record? It's
-  taken not to, as for a group. So a test with two results for one pattern may get that cause, and
-  five reasons about the matches too.
+- Should a miss, or a no to a check, still count when the name is already scratch? The ticket only
+  lets off what a test found there, and rule 2 says "always", so they count. A test that made
+  `lock`, deleted it and missed it is rerun if `lock` is created. One that read `x`, and then made,
+  deleted and missed it, is always rerun, since `x` either "is gone" or "now exists".
+- If a check said yes before the test made that name, and no afterward, which answer counts? It's
+  taken to be the yes, since only that one came from outside the test. So the test is rerun if the
+  name is gone, and not if it's there.
 
 ## Rules that must always hold
-1. A test is skipped only if it passed and everything it observed is unchanged.
+1. A test is skipped only if it passed and everything it observed is unchanged, apart from what it
+   found in its scratch (rule 10).
 2. Creating an item that a test once looked for in vain always selects that test.
 3. New tests and tests with incomplete records are always run.
 4. No test is rerun for nothing: each comes with reasons, and every reason is true, counts included.
@@ -16,12 +19,17 @@
 6. A changed item that no test watches is always reported, and nothing else is. A test watches it in
    just five ways. It read the item, or it looked in vain for that very name. Or the item was
    created or removed, and the test listed the group that it's directly in, asked whether that very
-   name is an item, or searched by a pattern that the item matches.
+   name is an item, or searched by a pattern that the item matches. Making a name isn't one of them,
+   and nor is a read, a listing or a yes in its scratch.
 7. A test never gets more than five reasons about the members of one group, or about the matches of
    one pattern.
 8. A search by pattern or a check selects its test exactly when it would now get another answer. So
-   creating anything that matches a test's pattern always selects that test.
+   creating anything that matches a test's pattern always selects that test. A check about scratch
+   counts only if it got a no, and hadn't got a yes before the name was made.
 9. Planning doesn't go through every item for every test, and no pattern makes it hang.
+10. Reading back what it made never gets a test rerun. Nor does listing it, or finding that it's
+    there. A name that a test made, and everything inside it, is that test's scratch from then on.
+11. Scratch changes nothing for a record in which nothing was made.
 
 ## Other rules
 - Names are paths, and groups are like folders: `a/b` is a member of `a`.
@@ -36,10 +44,12 @@
   and the members added and removed since come to six or more, it gets one reason with both counts
   in place of one for each member. The same goes for the matches of a pattern. An item that became a
   group, or the reverse, counts as one removed and one added. The limit is for each group and each
-  pattern, and other reasons about an item stay.
+  pattern, and other reasons about an item stay. The causes of an incomplete record don't count
+  toward it.
 - A yes that's no longer true gives "NAME is gone" or "the group NAME is gone", just once even if
   the test also read or listed it. A no gives "NAME is now an item" or "NAME is now a group", beside
   any reason for a miss of that name.
+- A no to "is `.` a group" is recorded, and its test is always rerun with ". is now a group".
 - `a/**` matches `a` itself, as an item or a group, since `**` may stand for no parts. `a/*` and
   `a/*/` are different patterns, and so are `a/**` and `a/**/**`.
 - A missed name that now exists is said to shadow each item that was used in its place and is still
@@ -59,9 +69,12 @@
   two fingerprints, listings or answers to one question; a miss with a read, a listing or a yes;
   "not an item" with a read; and "not a group" with a listing. So do two results for one pattern.
   The later of two fingerprints, listings, answers or results is the one that's kept.
+- Once a name is scratch, no view of it clashes with another or replaces it. Making a name undoes
+  nothing: what the test saw of it before still counts, and so do two views from before.
+- A listing with a bad member makes a record incomplete even if the group is scratch.
 - A search by pattern is compared only with itself, and not with a read, listing, miss or check.
 - Views of different names aren't compared. A test that lists `g` without `x`, and then reads `g/x`,
   has a complete record. It's always rerun, with a reason such as "x was added to g".
 - A saved run is refused if it has lost a field, or has a name or a pattern that isn't in its one
-  spelling. Extra fields are ignored. One with no checks or searches by pattern is saved just as it
-  was before they existed.
+  spelling. Extra fields are ignored. One with no checks, searches by pattern or scratch is saved
+  just as it was before they existed.

@@ -197,3 +197,93 @@ test "patterns that would make a backtracking matcher hang are planned at once" 
   items = "{"a".repeat(200)}=1 {"a/".repeat(59)}a=1 {extra}"
   expect outcome(run, items, items) == ([], [])
 }
+
+const project = "t.py=1 workshop/x=1"
+
+// A test that passed, and first read its own code.
+fn script(observe: fn(edit Record)) -> Run {
+  fresh_or_saved(passed(record => {
+    record.read("t.py", "1")
+    observe(edit record)
+  }))
+}
+
+test "a leftover doesn't select the test that made it, and is reported" {
+  run = script(record => {
+    record.made("./out//log.txt")
+    record.read("out/log.txt", "1")
+  })
+
+  expect outcome(run, project, "{project} out/log.txt=2") == ([], ["out/log.txt created"])
+}
+
+test "everything inside a group that a test made is scratch, and nothing beside it" {
+  run = script(record => {
+    record.made("work")
+    record.listed("work", [])
+    record.read("work/a/b.txt", "1")
+    record.listed("work", ["a/"])
+    record.read("workshop/x", "1")
+  })
+
+  expect outcome(run, project, project) == ([], [])
+  expect outcome(run, project, "t.py=1 workshop/x=2") == (["workshop/x has changed"], [])
+  expect outcome(run, project, "{project} work/c=1") == ([], ["work/c created"])
+}
+
+test "scratch belongs to one test" {
+  maker = script(record => {
+    record.made("gen.txt")
+    record.read("gen.txt", "1")
+  })
+
+  reader = script(record => record.read("gen.txt", "1"))
+  runs: Map<Text, Run> = Map.of_pairs([("maker", maker), ("reader", reader)])
+  result = plan(["maker", "reader"], runs, snapshot_of(project), snapshot_of(project))
+  expect result.skipped == ["maker"] and why(result, "reader") == ["gen.txt is gone"]
+}
+
+test "a record with nothing but scratch is empty" {
+  run = fresh_or_saved(passed(record => {
+    record.made("s")
+    record.read("s", "1")
+  }))
+
+  expect outcome(run, project, project) == (["its record is empty"], [])
+}
+
+test "making a bad name is like reading it" {
+  name = each("../s", ".", "/s", "")
+  result = outcome(script(record => record.made(name)), project, project)
+  expect result == outcome(script(record => record.read(name, "1")), project, project)
+  expect result.0.size == 1
+}
+
+test "a listing further up, or a search by pattern, still shows scratch" {
+  lister = script(record => {
+    record.made("s")
+    record.listed(".", ["t.py", "workshop/", "s"])
+  })
+
+  searcher = script(record => {
+    record.made("work")
+    record.searched_by_pattern("work/*", ["work/a"])
+  })
+
+  expect outcome(lister, project, project) == (["s was removed from ."], [])
+  expect outcome(searcher, project, project) == (["work/a no longer matches work/*"], [])
+}
+
+test "what a test read or listed before it made that name still counts" {
+  run = script(record => {
+    record.listed("workshop", ["x"])
+    record.read("workshop/x", "1")
+    record.made("workshop")
+    record.listed("workshop", [])
+    record.read("workshop/x", "2")
+  })
+
+  expect outcome(run, project, project) == ([], [])
+  expect outcome(run, project, "t.py=1 workshop/x=2") == (["workshop/x has changed"], [])
+  expect outcome(run, project, "{project} workshop/y=1") == (["y was added to workshop"], [])
+}

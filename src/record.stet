@@ -4,7 +4,7 @@
 // even if its runner ignores the problem.
 
 import json { Json }
-import ./names { Entry, Name, could_be_member }
+import ./names { Entry, Name, could_be_member, top }
 import ./patterns { Matcher, Pattern, matches }
 import ./snapshot { Fingerprint }
 
@@ -26,9 +26,14 @@ pub type Record {
   // Each pattern that it searched by, with all that it found.
   pub readonly searches: Map<Pattern, Set<Entry>> = Map(),
   question_count: Size = 0,
+  // The names that it made for itself. What it then found in them is in none of the fields above.
+  scratch: Set<Name> = Set(),
+  scratch_count: Size = 0,
 }
   claim @question_count == @item_checks.size + @group_checks.size + @searches.size,
     "has lost a check or a search"
+
+  claim @scratch_count == @scratch.size, "has lost its scratch"
 
   claim every pub method { forgets_nothing(old self, self) }
 
@@ -39,7 +44,7 @@ pub type Record {
 
 // A saved record that has lost a field is refused and not trusted. The first four have no default.
 // Older records lack the others, so those are only saved if they hold something, and then
-// `question_count` shows the loss of any one.
+// the two counts show the loss of any one.
 pub Record is Json { omits_defaults = true }
 pub Run is Json
 pub Gap is Json
@@ -71,14 +76,42 @@ pub Gap is Shown {
 
 pub fn Record.new() -> Record {
   claim result.is_empty() and not result.has_gap()
+  claim every name: Name { not result.is_scratch(name) }
 
   Record { reads: Map(), listings: Map(), misses: Map(), gaps: Set() }
 }
 
-// Records that the test read an item.
+// Records that the test wrote a whole item, or created an empty group. From now on, that name and
+// everything inside it is its scratch. What it saw there before still counts.
+pub fn Record.made(edit self, name: Str) {
+  claim every other: Name {
+    @is_scratch(other)
+      == ((old self).is_scratch(other)
+        or (Name.parse_below_top(name) is some(made) and (other == made or other.is_inside(made))))
+  }
+
+  claim @has_gap() == ((old self).has_gap() or Name.parse_below_top(name) is none)
+  claim identical(self, Record {
+    ..old self,
+    scratch: @scratch,
+    scratch_count: @scratch_count,
+    gaps: @gaps,
+  })
+
+  made = Name.parse_below_top(name) else {
+    @gaps.add(:bad_name(name))
+    return
+  }
+
+  if @has_made(made) { return }
+  @scratch.add(made)
+  @scratch_count += 1
+}
+
+// Records that the test read an item, unless it's reading back its scratch.
 pub fn Record.read(edit self, name: Str, fingerprint: Str) {
   claim if Name.parse_below_top(name) is some(item) {
-    @reads.get(item) == fingerprint
+    if @is_scratch(item) { identical(self, old self) } else { @reads.get(item) == fingerprint }
   } else {
     @has_gap()
   }
@@ -95,6 +128,7 @@ pub fn Record.read(edit self, name: Str, fingerprint: Str) {
     return
   }
 
+  if @has_made(item) { return }
   if @saw_no_item(item) or (@reads.get(item) is some(earlier) and earlier != fingerprint) {
     @gaps.add(:changed_during_run(item))
   }
@@ -102,10 +136,15 @@ pub fn Record.read(edit self, name: Str, fingerprint: Str) {
   @reads[item] = fingerprint
 }
 
-// Records a group's direct members, in any order, as in ["a.json", "old/"].
+// Records a group's direct members, in any order, as in ["a.json", "old/"]. A listing of scratch
+// isn't recorded.
 pub fn Record.listed(edit self, name: Str, members: [Text]) {
   claim if Name.parse(name) is some(group) and members.all(could_be_member) {
-    @listings.get(group) == Set.of(members)
+    if @is_scratch(group) {
+      identical(self, old self)
+    } else {
+      @listings.get(group) == Set.of(members)
+    }
   } else {
     @has_gap() and identical(@listings, old @listings)
   }
@@ -126,6 +165,8 @@ pub fn Record.listed(edit self, name: Str, members: [Text]) {
     @gaps.add(:bad_member(group, member))
     return
   }
+
+  if @has_made(group) { return }
 
   seen = Set.of(members)
   if @saw_no_group(group) or (@listings.get(group) is some(earlier) and earlier != seen) {
@@ -164,7 +205,7 @@ pub fn Record.missed(edit self, name: Str) {
 // created under one of those names would shadow it.
 pub fn Record.searched(edit self, tried: [Text], found: Str, fingerprint: Str) {
   claim if Name.parse_below_top(found) is some(item) {
-    @reads.get(item) == fingerprint
+    if @is_scratch(item) { identical(@reads, old @reads) } else { @reads.get(item) == fingerprint }
   } else {
     @has_gap()
   }
@@ -340,6 +381,29 @@ pub fn Record.is_empty(self) -> Bool {
   @reads.is_empty() and @listings.is_empty() and @misses.is_empty() and @question_count == 0
 }
 
+// Whether the test made this name, or a group that it's inside.
+pub spec fn Record.is_scratch(self, name: Name) -> Bool {
+  any made in @scratch { name == made or name.is_inside(made) }
+}
+
+// This goes up through the name's groups, so it takes no longer for a test that made many names.
+fn Record.has_made(self, name: Name) -> Bool {
+  claim result == @is_scratch(name)
+
+  if @scratch.is_empty() { return false }
+
+  var place = copy name
+  while not @scratch.has(place) {
+    decreases place.distance_to_top()
+    invariant @is_scratch(place) == @is_scratch(name)
+
+    if place == top { return false }
+    place = place.parent()
+  }
+
+  true
+}
+
 fn Record.saw_item(self, name: Name) -> Bool { @reads.has(name) or @item_checks.get(name) == true }
 
 fn Record.saw_no_item(self, name: Name) -> Bool {
@@ -377,20 +441,22 @@ pub spec fn Record.used_instead(self, missing: Name, item: Name) -> Bool {
   @misses.get(missing) is some(fallbacks) and fallbacks.has(item)
 }
 
-// Whether the name is good, and the record has no other view of it.
+// Whether the name is good, and it's scratch or the record has no other view of it.
 spec fn Record.can_read(self, name: Str, fingerprint: Str) -> Bool {
   Name.parse_below_top(name) is some(item)
-    and not @misses.has(item)
-    and @item_checks.get(item) != false
-    and (not @reads.has(item) or @reads.get(item) == fingerprint)
+    and (@is_scratch(item)
+      or (not @misses.has(item)
+        and @item_checks.get(item) != false
+        and (not @reads.has(item) or @reads.get(item) == fingerprint)))
 }
 
 spec fn Record.can_list(self, name: Str, members: [Text]) -> Bool {
   Name.parse(name) is some(group)
     and members.all(could_be_member)
-    and not @misses.has(group)
-    and @group_checks.get(group) != false
-    and (not @listings.has(group) or @listings.get(group) == Set.of(members))
+    and (@is_scratch(group)
+      or (not @misses.has(group)
+        and @group_checks.get(group) != false
+        and (not @listings.has(group) or @listings.get(group) == Set.of(members))))
 }
 
 spec fn Record.can_miss(self, name: Str) -> Bool {
@@ -435,8 +501,10 @@ spec fn is_among(name: Name, spellings: [Text]) -> Bool {
 }
 
 // An observation is only ever replaced in a record that has a gap, and a gap is never closed.
+// Scratch stays scratch.
 pub spec fn forgets_nothing(earlier: Record, later: Record) -> Bool {
   (every name, _ in earlier.misses { later.misses.has(name) })
+    and (every name in earlier.scratch { later.scratch.has(name) })
     and (every gap in earlier.gaps { later.gaps.has(gap) })
     and (later.has_gap()
       or (not earlier.has_gap()

@@ -172,3 +172,19 @@ test "a search by pattern isn't compared with any other view" {
   record.searched_by_pattern("x*", [])
   expect record.gaps.is_empty()
 }
+
+test "making a name closes no gap, and excuses no bad member" {
+  var record = Record()
+  for fingerprint in ["1", "2"] { record.read("a", fingerprint) }
+  record.made("a")
+  record.listed("a", ["../"])
+  expect record.gaps.keys() == [:changed_during_run("a"), :bad_member("a", "../")]
+}
+
+test "the groups that a made name is in aren't scratch" {
+  var record = Record()
+  record.made("out/log.txt")
+  record.listed("out", ["log.txt"])
+  record.read("out/other.txt", "1")
+  expect record.listings.keys() == ["out"] and record.reads.keys() == ["out/other.txt"]
+}

@@ -21,6 +21,21 @@ test "a run is saved in a stable form, and reads back the same" {
   expect json.decode<Run>(saved_run) == run
 }
 
+const run_with_scratch = `{"verdict":"passed","record":{"reads":{},"listings":{},"misses":{},"gaps":[],"scratch":["work"],"scratch_count":1}}`
+
+test "so is its scratch, without what it made inside that" {
+  run = passed(record => {
+    for name in ["./work/", "work", "work/a"] { record.made(name) }
+  })
+
+  expect json.encode(run) == run_with_scratch and json.decode<Run>(run_with_scratch) == run
+}
+
+test "saved scratch is refused if it has lost a field, or misspells a name" {
+  (good, bad) = each((`"scratch"`, `"other"`), ("scratch_count", "other"), ("work", "work/"))
+  expect json.try_decode<Run>(run_with_scratch.replace(good, bad)) is none
+}
+
 test "every verdict and gap is saved in a stable form" {
   (verdict, word) = each((Verdict.failed, "failed"), (Verdict.unfinished, "unfinished"))
   var run = passed(record => {
@@ -72,6 +87,7 @@ type Call =
   | checked_item(Spelling, Bool)
   | checked_group(Spelling, Bool)
   | mark_incomplete(Text)
+  | made(Spelling)
 
 fn run_of(calls: [Call], verdict: Verdict) -> Run {
   var record = Record()
@@ -89,6 +105,7 @@ fn run_of(calls: [Call], verdict: Verdict) -> Run {
       :checked_item(name, answer) => record.checked_item(name.written(), answer)
       :checked_group(name, answer) => record.checked_group(name.written(), answer)
       :mark_incomplete(why) => record.mark_incomplete(why)
+      :made(name) => record.made(name.written())
     }
   }
 
@@ -140,6 +157,15 @@ test "an older run still reads, and is judged as it was" {
   expect rerun.plan(["t"], runs, before, before).skipped == ["t"]
   expect rerun.plan(["t"], runs, before, snapshot_of("a=1 g/x=1 m=1")).reruns["t"]
     == [:appeared("m")]
+}
+
+test "a run from before there was scratch still reads, and is saved as it was" {
+  saved = `{"verdict":"passed","record":{"reads":{"t.py":"1"},"listings":{},"misses":{},"gaps":[],"item_checks":{"workshop/x":true},"searches":{"*.py":[{"item":"t.py"}]},"question_count":2}}`
+  runs = Map.of_pairs([(Text("t"), json.decode<Run>(saved))])
+  before = snapshot_of("t.py=1 workshop/x=1")
+  expect rerun.plan(["t"], runs, before, before).skipped == ["t"]
+  expect rerun.plan(["t"], runs, before, snapshot_of("t.py=2 u.py=1")).reruns["t"].size == 3
+  expect json.encode(runs["t"]) == saved
 }
 
 test "a run with no checks or searches is saved as it was before" {

@@ -287,3 +287,84 @@ test "what a test read or listed before it made that name still counts" {
   expect outcome(run, project, "t.py=1 workshop/x=2") == (["workshop/x has changed"], [])
   expect outcome(run, project, "{project} workshop/y=1") == (["y was added to workshop"], [])
 }
+
+test "scratch may be checked for, and change while the test runs" {
+  run = script(record => {
+    record.made("scratch.tmp")
+    record.checked_item("scratch.tmp", true)
+    for fingerprint in ["1", "2"] { record.read("scratch.tmp", fingerprint) }
+  })
+
+  expect outcome(run, project, project) == ([], [])
+  expect outcome(run, project, "t.py=2 workshop/x=1") == (["t.py has changed"], [])
+  expect outcome(run, project, "{project} scratch.tmp=3") == ([], ["scratch.tmp created"])
+}
+
+test "a miss counts both before and after its name is made, and leaves the record complete" {
+  cacher = script(record => {
+    record.missed("cache.db")
+    record.made("cache.db")
+    record.read("cache.db", "1")
+  })
+
+  locker = script(record => {
+    record.made("lock")
+    record.read("lock", "1")
+    record.missed("lock")
+  })
+
+  expect outcome(cacher, project, project) == ([], [])
+  expect outcome(locker, project, project) == ([], [])
+  expect outcome(cacher, project, "{project} cache.db=1") == (["cache.db now exists"], [])
+  expect outcome(locker, project, "{project} lock=1") == (["lock now exists"], [])
+}
+
+test "so does a no to a check" {
+  run = script(record => {
+    record.checked_group("work", false)
+    record.made("work")
+    record.checked_group("work", true)
+    for answer in [true, false, true] { record.checked_item("work/a", answer) }
+  })
+
+  expect outcome(run, project, project) == ([], [])
+  expect outcome(run, project, "{project} work/a=1")
+    == (["work/a is now an item", "work is now a group"], [])
+}
+
+test "a yes from before a name was made outlasts a later no" {
+  run = script(record => {
+    record.checked_group("workshop", true)
+    record.checked_item("workshop/x", true)
+    record.made("workshop")
+    record.checked_item("workshop/x", false)
+    record.checked_group("workshop", false)
+  })
+
+  expect outcome(run, project, project) == ([], [])
+  expect outcome(run, project, "t.py=1")
+    == (["workshop/x is gone", "the group workshop is gone"], [])
+}
+
+test "a test that read an item, and then made and missed it, is always rerun" {
+  run = script(record => {
+    record.read("workshop/x", "1")
+    record.made("workshop/x")
+    record.missed("workshop/x")
+  })
+
+  expect outcome(run, project, project) == (["workshop/x now exists"], [])
+  expect outcome(run, project, "t.py=1") == (["workshop/x is gone"], [])
+}
+
+test "a search that ends in scratch keeps its misses, and not its read" {
+  run = script(record => {
+    record.made("s")
+    record.searched(["local"], "s", "1")
+  })
+
+  expect outcome(run, project, project) == ([], [])
+  expect outcome(run, project, "{project} s=2") == ([], ["s created"])
+  expect outcome(run, project, "{project} local=1") == (["local now exists"], [])
+  expect outcome(run, project, "{project} local=1 s=2") == (["local now shadows s"], ["s created"])
+}

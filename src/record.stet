@@ -176,7 +176,8 @@ pub fn Record.listed(edit self, name: Str, members: [Text]) {
   @listings[group] = seen
 }
 
-// Records that the test looked for an item or a group, and found nothing.
+// Records that the test looked for an item or a group, and found nothing. This counts even in its
+// scratch, since creating what a test missed always selects it.
 pub fn Record.missed(edit self, name: Str) {
   claim if Name.parse_below_top(name) is some(missing) { @misses.has(missing) } else { @has_gap() }
   claim @has_gap() == ((old self).has_gap() or not (old self).can_miss(name))
@@ -197,7 +198,10 @@ pub fn Record.missed(edit self, name: Str) {
     return
   }
 
-  if @saw_item(missing) or @saw_group(missing) { @gaps.add(:changed_during_run(missing)) }
+  if (@saw_item(missing) or @saw_group(missing)) and not @has_made(missing) {
+    @gaps.add(:changed_during_run(missing))
+  }
+
   if not @misses.has(missing) { @misses[missing] = Set() }
 }
 
@@ -216,7 +220,10 @@ pub fn Record.searched(edit self, tried: [Text], found: Str, fingerprint: Str) {
 
   claim @has_gap()
     == ((old self).has_gap() or not (old self).can_read(found, fingerprint) or any name in tried {
-      not (old self).can_miss(name) or Name.parse_below_top(name) == Name.parse_below_top(found)
+      not (old self).can_miss(name)
+        or (Name.parse_below_top(found) is some(item)
+          and Name.parse_below_top(name) == item
+          and not @is_scratch(item))
     })
 
   claim every item: Name {
@@ -304,10 +311,15 @@ pub fn Record.searched_by_pattern(edit self, pattern: Str, found: [Text]) {
 }
 
 // Records that the test asked whether a name is an item, and the answer. The item's contents don't
-// matter, and nor does a group of that name.
+// matter, and nor does a group of that name. In scratch only a no is recorded, and it doesn't
+// replace a yes from before the name was made.
 pub fn Record.checked_item(edit self, name: Str, is_item: Bool) {
   claim if Name.parse_below_top(name) is some(item) {
-    @item_checks.get(item) == is_item
+    if @is_scratch(item) and (is_item or (old @item_checks).has(item)) {
+      identical(self, old self)
+    } else {
+      @item_checks.get(item) == is_item
+    }
   } else {
     @has_gap()
   }
@@ -329,17 +341,26 @@ pub fn Record.checked_item(edit self, name: Str, is_item: Bool) {
     return
   }
 
-  saw_otherwise = if is_item { @saw_no_item(item) } else { @saw_item(item) }
-  if saw_otherwise { @gaps.add(:changed_during_run(item)) }
+  if @has_made(item) {
+    if is_item or @item_checks.has(item) { return }
+  } else {
+    saw_otherwise = if is_item { @saw_no_item(item) } else { @saw_item(item) }
+    if saw_otherwise { @gaps.add(:changed_during_run(item)) }
+  }
+
   if not @item_checks.has(item) { @question_count += 1 }
   @item_checks[item] = is_item
 }
 
 // Records that the test asked whether a name is a group, and the answer. The group's members don't
-// matter, and nor does an item of that name.
+// matter, and nor does an item of that name. Scratch is treated as in `checked_item`.
 pub fn Record.checked_group(edit self, name: Str, is_group: Bool) {
   claim if Name.parse(name) is some(group) {
-    @group_checks.get(group) == is_group
+    if @is_scratch(group) and (is_group or (old @group_checks).has(group)) {
+      identical(self, old self)
+    } else {
+      @group_checks.get(group) == is_group
+    }
   } else {
     @has_gap()
   }
@@ -361,8 +382,13 @@ pub fn Record.checked_group(edit self, name: Str, is_group: Bool) {
     return
   }
 
-  saw_otherwise = if is_group { @saw_no_group(group) } else { @saw_group(group) }
-  if saw_otherwise { @gaps.add(:changed_during_run(group)) }
+  if @has_made(group) {
+    if is_group or @group_checks.has(group) { return }
+  } else {
+    saw_otherwise = if is_group { @saw_no_group(group) } else { @saw_group(group) }
+    if saw_otherwise { @gaps.add(:changed_during_run(group)) }
+  }
+
   if not @group_checks.has(group) { @question_count += 1 }
   @group_checks[group] = is_group
 }
@@ -429,10 +455,12 @@ pub spec fn Record.observation_count(self) -> Int {
 
 pub spec fn Record.has_gap(self) -> Bool { @gaps.size > 0 }
 
-// Whether it passes as complete, though it says that some name both was and wasn't there.
+// Whether it passes as complete, though it says that some name both was and wasn't there. Only
+// scratch may come and go.
 spec fn Record.hides_conflict(self) -> Bool {
   not @has_gap() and any name: Name {
-    (@saw_item(name) and @saw_no_item(name)) or (@saw_group(name) and @saw_no_group(name))
+    not @is_scratch(name)
+      and ((@saw_item(name) and @saw_no_item(name)) or (@saw_group(name) and @saw_no_group(name)))
   }
 }
 
@@ -461,22 +489,25 @@ spec fn Record.can_list(self, name: Str, members: [Text]) -> Bool {
 
 spec fn Record.can_miss(self, name: Str) -> Bool {
   Name.parse_below_top(name) is some(missing)
-    and not @reads.has(missing)
-    and not @listings.has(missing)
-    and @item_checks.get(missing) != true
-    and @group_checks.get(missing) != true
+    and (@is_scratch(missing)
+      or (not @reads.has(missing)
+        and not @listings.has(missing)
+        and @item_checks.get(missing) != true
+        and @group_checks.get(missing) != true))
 }
 
 spec fn Record.can_check_item(self, name: Str, is_item: Bool) -> Bool {
   Name.parse_below_top(name) is some(item)
-    and (not @item_checks.has(item) or @item_checks.get(item) == is_item)
-    and if is_item { not @misses.has(item) } else { not @reads.has(item) }
+    and (@is_scratch(item)
+      or ((not @item_checks.has(item) or @item_checks.get(item) == is_item)
+        and if is_item { not @misses.has(item) } else { not @reads.has(item) }))
 }
 
 spec fn Record.can_check_group(self, name: Str, is_group: Bool) -> Bool {
   Name.parse(name) is some(group)
-    and (not @group_checks.has(group) or @group_checks.get(group) == is_group)
-    and if is_group { not @misses.has(group) } else { not @listings.has(group) }
+    and (@is_scratch(group)
+      or ((not @group_checks.has(group) or @group_checks.get(group) == is_group)
+        and if is_group { not @misses.has(group) } else { not @listings.has(group) }))
 }
 
 spec fn Record.can_search(self, pattern: Str, found: [Text]) -> Bool {

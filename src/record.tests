@@ -188,3 +188,22 @@ test "the groups that a made name is in aren't scratch" {
   record.read("out/other.txt", "1")
   expect record.listings.keys() == ["out"] and record.reads.keys() == ["out/other.txt"]
 }
+
+test "no view of scratch clashes with one from before it was made, or after" {
+  views: List<View> = [
+    :was_read,
+    :listed,
+    :missed,
+    :tried,
+    :item(true),
+    :item(false),
+    :group(true),
+    :group(false),
+  ]
+  var record = Record()
+  record.saw("g/x", each(views))
+  record.made(each("g", "g/x"))
+  for _ in 0..2 { record.saw("g/x", each(views)) }
+  record.searched(["g/x"], "g/x", "2")
+  expect record.gaps.is_empty()
+}

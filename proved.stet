@@ -3,6 +3,7 @@
 import json
 import ./rerun { Entry, Name, Pattern, Record, Run, Snapshot, Verdict }
 import ./src/changes { change_of, watches, watching_tells_apart }
+import ./src/names { could_be_member }
 import ./src/patterns { matches }
 import ./src/reasons { equal_run_stands, still_stands }
 import ./src/record { forgets_nothing }
@@ -18,6 +19,7 @@ pub type RecordCall =
   | checked_item(name: Text, is_item: Bool)
   | checked_group(name: Text, is_group: Bool)
   | mark_incomplete(Text)
+  | made(Text)
 
 // And to a snapshot.
 pub type SnapshotCall = add(name: Text, fingerprint: Text) | add_group(Text) | save_and_read
@@ -77,7 +79,8 @@ spec fn creates(call: SnapshotCall, name: Name) -> Bool {
 }
 
 // So does creating an item or a group that matches a test's pattern, and that its search didn't
-// find, or one that it checked for and was told wasn't there.
+// find, or one that it checked for and was told wasn't there. That leaves out a no about scratch
+// that the test had found to be there before it made that name.
 pub fn ask_then_create(
   entry: Entry,
   take earlier: Record,
@@ -89,6 +92,7 @@ pub fn ask_then_create(
   suite: Suite,
 ) -> Bool {
   proved require asks_in_vain(question, entry) and creates_entry(creation, entry)
+  proved require not follows_a_yes(question, entry, earlier)
   proved require suite.tests.has(suite.test)
   claim succeeds == suite.tests.all_distinct(test => test)
   claim if succeeds { result }
@@ -114,6 +118,13 @@ spec fn asks_in_vain(call: RecordCall, entry: Entry) -> Bool {
   }
 }
 
+spec fn follows_a_yes(call: RecordCall, entry: Entry, record: Record) -> Bool {
+  call is not :searched_by_pattern(_, _) and match entry {
+    :item(name) => record.is_scratch(name) and record.item_checks.get(name) == true
+    :group(name) => record.is_scratch(name) and record.group_checks.get(name) == true
+  }
+}
+
 // Whether the call adds this very item, or this group or something inside it.
 spec fn creates_entry(call: SnapshotCall, entry: Entry) -> Bool {
   match entry {
@@ -134,7 +145,7 @@ spec fn rules_out(record: Record, entry: Entry) -> Bool {
     }
 }
 
-// So does changing an item that it read.
+// So does changing an item that it read and hadn't made, even if it went on to make it.
 pub fn read_then_change(
   take earlier: Record,
   later_calls: [RecordCall],
@@ -152,7 +163,12 @@ pub fn read_then_change(
     succeeds
   }
 
-  claim if succeeds and seen != current { result }
+  claim if succeeds
+      and seen != current
+      and Name.parse(name) is some(item)
+      and not (old earlier).is_scratch(item) {
+    result
+  }
 
   var record = earlier, now = others
   record.read(name, seen)
@@ -160,6 +176,56 @@ pub fn read_then_change(
   now.add(name, current)
   snapshot_calls(edit now, later_additions)
   is_selected(record, now, suite)
+}
+
+// Reading back what a test made never gets it rerun, and nor does listing it or finding that it's
+// there. Whatever calls came in between, it leaves no trace in the record, so no plan can differ.
+pub fn make_then_read_back(
+  name: Name,
+  take earlier: Record,
+  spelling: Str,
+  later_calls: [RecordCall],
+  look: RecordCall,
+) -> (Record, Record) {
+  proved require Name.parse_below_top(spelling) == name and finds_within(look, name)
+  claim identical(result.0, result.1)
+
+  var record = earlier
+  record.made(spelling)
+  prove record.is_scratch(name)
+  record_calls(edit record, later_calls)
+  prove record.is_scratch(name)
+  without_look = copy record
+  record_call(edit record, look)
+  (without_look, record)
+}
+
+// Whether the call reads, lists or finds this name, or something inside it.
+spec fn finds_within(call: RecordCall, name: Name) -> Bool {
+  match call {
+    :read(text, _) | :checked_item(text, true) | :checked_group(text, true) => is_within(text, name)
+    :listed(text, members) => is_within(text, name) and members.all(could_be_member)
+    else => false
+  }
+}
+
+spec fn is_within(text: Str, name: Name) -> Bool {
+  Name.parse_below_top(text) is some(found) and (found == name or found.is_inside(name))
+}
+
+// A test that made nothing has no scratch, so none of the exceptions for scratch apply to it.
+pub fn nothing_made(calls: [RecordCall]) -> Record {
+  proved require every call in calls { call is not :made(_) }
+  claim every name: Name { not result.is_scratch(name) }
+
+  var record = Record()
+  for call in calls {
+    invariant every name: Name { not record.is_scratch(name) }
+
+    record_call(edit record, call)
+  }
+
+  record
 }
 
 // No change slips by in silence. If every test was skipped before an item changed, then afterward
@@ -216,8 +282,17 @@ fn record_call(edit record: Record, call: RecordCall) {
   }
 
   claim every entry: Entry {
-    if asks_in_vain(call, entry) { rules_out(record, entry) or record.has_gap() }
+    if asks_in_vain(call, entry) and not follows_a_yes(call, entry, old record) {
+      rules_out(record, entry) or record.has_gap()
+    }
   }
+
+  claim every name: Name {
+    if (old record).is_scratch(name) and finds_within(call, name) { identical(record, old record) }
+  }
+
+  claim call is :made(_)
+    or every name: Name { record.is_scratch(name) == (old record).is_scratch(name) }
 
   match call {
     :read(name, fingerprint) => record.read(name, fingerprint)
@@ -228,6 +303,7 @@ fn record_call(edit record: Record, call: RecordCall) {
     :checked_item(name, is_item) => record.checked_item(name, is_item)
     :checked_group(name, is_group) => record.checked_group(name, is_group)
     :mark_incomplete(why) => record.mark_incomplete(why)
+    :made(name) => record.made(name)
   }
 }
 

@@ -61,14 +61,15 @@ the same name as `a/b`. Resolve absolute paths and `..` yourself, since they are
 | `record.searched_by_pattern(pattern, found)` | It searched by this pattern. Give the full names of all that it found, in any order, or none. Those that are groups end with a slash. |
 | `record.checked_item(name, is_item)` | It asked whether this is an item, and got this answer. |
 | `record.checked_group(name, is_group)` | It asked whether this is a group, and got this answer. |
+| `record.made(name)` | It wrote this whole item, or created this empty group, which is now its scratch. |
 | `record.mark_incomplete(why)` | It depends on something that wasn't traced, so it must be run again. |
 | `rerun.plan(tests, runs, before, now)` | Returns `reruns`, `skipped` and `unwatched`. It fails if two tests have the same name. |
 
 A verdict is `:passed`, `:failed` or `:unfinished`. A `Reason` can be printed, or matched by its case
 (src/reasons.stet). `before` is only used to find unwatched changes. To keep runs and snapshots for
-next time, use `json.encode` and `json.decode`. Runs that were saved before there were checks and
-searches by pattern still read. Don't give newer runs to a version from before then, which would
-ignore both, and could skip a test that they should select.
+next time, use `json.encode` and `json.decode`. Runs that were saved before there were checks,
+searches by pattern or scratch still read. Don't give newer runs to a version from before checks and
+searches, which would ignore both, and could skip a test that they should select.
 
 A test gets a reason for each member that was added to or removed from a group that it listed, up to
 five for each group. For six or more it gets one `:group_changed(group, added, removed)` instead,
@@ -76,7 +77,7 @@ which prints as `the group gen has changed: 1000 added, 0 removed`.
 
 A test *watches* a changed item in just five ways:
 
-- It read that item.
+- It read that item, and wasn't reading back its scratch.
 - It looked in vain for that very name.
 - The item was created or removed, and the test listed the group that it's directly in.
 - The item was created or removed, and the test asked whether that very name is an item.
@@ -155,21 +156,79 @@ A test gets a reason for each name that now matches or no longer does, up to fiv
 For six or more it gets one `:matches_changed(pattern, added, removed)` instead, which prints as
 `the matches of fx/*.json have changed: 6 added, 0 removed`.
 
+## Scratch
+
+Call `made` when a test writes a whole item or creates an empty group, in order among your other
+calls. From then on, that name and everything inside it is the test's *scratch*. The test isn't
+rerun for what it reads back there, lists there or finds to be there, and none of that watches
+anything. So a leftover is still reported, and a record with nothing else is empty. Two views of
+scratch don't make a record incomplete. Other tests that see the same name are judged as usual.
+
+```stet
+import local/rerun { Record, Run, Snapshot }
+
+fn main() {
+  var before = Snapshot()
+  before.add("t.py", "9f2c")
+
+  // The test deleted scratch.tmp when it was done, and left work/log.txt behind.
+  var record = Record()
+  record.read("t.py", "9f2c")
+  record.made("scratch.tmp")
+  record.read("scratch.tmp", "5e0a")
+  record.made("work")
+  record.read("work/log.txt", "41d8")
+
+  var runs = Map<Text, Run>()
+  runs["export"] = Run { verdict: :passed, record }
+
+  var now = copy before
+  now.add("work/log.txt", "77b0")
+
+  plan = rerun.plan(["export"], runs, before: before, now: now)
+  for name in plan.skipped { Console.print("skip {name}") }
+  for item, change in plan.unwatched { Console.print("unwatched: {item} was {change.name}") }
+}
+```
+
+```text
+skip export
+unwatched: work/log.txt was created
+```
+
+These still count:
+
+- **Searches by pattern, and listings of groups further up,** even where they show scratch. A test
+  that makes `s` and then lists `.` is rerun with "s was removed from ." once `s` is gone. If it
+  lists `.` both before and after, its record is incomplete.
+- **What the test saw before it made the name.** One that reads `app.toml` and then rewrites it
+  depends on what it first read.
+- **A miss, or a no to a check,** before or after. A test that missed `cache.db` and then made it is
+  rerun if `cache.db` is left behind. The one exception is a no to a question that got a yes before
+  the name was made, where the yes is kept.
+
 ## What your runner has to get right
 
 - **Put everything that tests can see in the snapshot,** and not only what they read. Whatever is
   left out is taken not to exist. If a test looks anywhere else, mark its record incomplete.
-- **Record the test's own code** as read, and the tools that it ran with. Leave out scratch files
-  that it makes for itself, or it will always be rerun.
+- **Record the test's own code** as read, and the tools that it ran with.
+- **Call `made` only if nothing that was there survives.** Appending to an item doesn't make it, and
+  nor does `mkdir -p` of a group that exists. If creating it would have failed had the name been
+  taken, record a miss first.
 - **Use one name for each thing.** Names are compared byte for byte, so settle case, backslashes and
   links first.
 - **Replace a test's run each time that it's run,** whatever the verdict.
 
 ## What's proved
 
-- A test is skipped exactly when it passed, its record is complete and not empty, and all of its
-  reads, listings, misses, checks and searches would get the same answers from the snapshot. So new
-  tests and those with incomplete records are always run.
+- A test is skipped exactly when it passed, its record is complete and not empty, and all of the
+  reads, listings, misses, checks and searches in it would get the same answers from the snapshot.
+  So new tests and those with incomplete records are always run.
+- A test's scratch is just the names that it has made so far, and what's inside them. Reading it,
+  listing it or getting a yes about it leaves the record exactly as it was, whatever calls came in
+  between, so it can't get the test rerun or watch anything. Making a name adds no observation and
+  removes none. A record in which nothing was made has no scratch, so no exception for scratch
+  applies to it.
 - A plan finds just the items and groups that a pattern matches, by the rules above. So the index
   that spares it from trying them all overlooks none.
 - Each test is either rerun or skipped, in the order given. One that's rerun has at least one
@@ -181,19 +240,21 @@ For six or more it gets one `:matches_changed(pattern, added, removed)` instead,
   the causes of an incomplete record.
 - Creating an item or a group under a name that a test looked for in vain, by `missed` or by
   `searched`, selects that test. So does creating one that matches its pattern and that it didn't
-  find, or one that a check said wasn't there. So does changing an item that it read. These hold
-  whatever else is recorded or added, before or after, and if the runs and the snapshot are saved
-  and read back (proved.stet).
+  find, or one that a check said wasn't there, unless that's scratch and the check had said yes
+  before it was made. So does changing an item that it read, unless that was already scratch. These
+  hold whatever else is recorded or added, before or after, and if the runs and the snapshot are
+  saved and read back (proved.stet).
 - Two spellings are the same name exactly when they have the same parts, leaving out empty ones and
   `.`. A spelling is refused exactly when it starts with a slash or has a `..` part, except that `.`
-  itself can't be an item or be missed. A pattern that's accepted is spelled in the same way, and
+  itself can't be an item, or be missed or made. A pattern that's accepted is spelled in the same way, and
   keeps a slash at its end.
 - A record becomes incomplete exactly when it's marked so, is given a bad name, member or pattern,
   or a found name that doesn't match, or is given two results for one pattern or two views of one
-  name. Two views are two fingerprints, listings or answers to one question; a miss with a read, a
-  listing or a yes; "not an item" with a read; or "not a group" with a listing. It then keeps each
-  of those causes. No member that a snapshot could list counts as bad.
-- A complete record holds all the observations that it was given, and no record holds any others.
+  name that isn't yet scratch. Two views are two fingerprints, listings or answers to one question;
+  a miss with a read, a listing or a yes; "not an item" with a read; or "not a group" with a
+  listing. It then keeps each of those causes. No member that a snapshot could list counts as bad.
+- A complete record holds all the observations that it was given, except those of scratch that don't
+  count, and no record holds any others.
 - A snapshot holds just the items and groups that were added, and the groups that they're in. Each
   group lists all of its direct members, and nothing else.
 - An item is reported as unwatched exactly when it has changed and no test watches it in one of the
@@ -215,18 +276,21 @@ or that a fingerprint changes whenever its item does.
 - The words for each reason and error, and which cause an incomplete record gives for something bad
   or for two views.
 - That no reason is given twice, such as "is gone" for an item that was both read and checked.
-- How long a plan takes, whatever its patterns.
+- How long recording and planning take, whatever the patterns.
 - The exact JSON that's saved, and that it's refused if it's cut short, has lost a field, repeats an
   item or misspells a name. There's no checksum, so other damage can go unnoticed.
-- That runs from before checks and searches by pattern still read.
+- That runs from before checks, searches by pattern or scratch still read.
 - That `json.encode` and `json.decode` take a snapshot through the saved form that its proof is
   about.
 
 Plans, with all of their reasons, are also compared with a model that runs imaginary tests again
-after each change, and patterns with a plain matcher. A plan for 200,000 items and 20,000 tests,
-with 2 million observations, takes about a second (test/large.stet). If 20,000 tests each listed a
-group of one item, and 10,000 are added to it, the plan takes about 10 ms, and the whole program
-22 MB (test/big_change.stet).
+after each change, and patterns with a plain matcher. Imaginary tests that make and delete scratch
+are run again whenever they're skipped, to check that they would see just what they saw before.
+
+A plan for 200,000 items and 20,000 tests, with 2 million observations, takes about a second
+(test/large.stet). If 20,000 tests each listed a group of one item, and 10,000 are added to it, the
+plan takes about 10 ms, and the whole program 22 MB (test/big_change.stet). Recording 2 million
+reads of scratch, and then saving and planning, takes about half a second (test/scratch.stet).
 
 If 20,000 tests each have a pattern of their own among 200,000 items, a plan takes about 0.2 s
 (test/searches.stet). A pattern is tried once however many tests share it, and only on the names

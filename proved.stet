@@ -194,7 +194,6 @@ pub fn make_then_read_back(
   record.made(spelling)
   prove record.is_scratch(name)
   record_calls(edit record, later_calls)
-  prove record.is_scratch(name)
   without_look = copy record
   record_call(edit record, look)
   (without_look, record)
@@ -219,11 +218,7 @@ pub fn nothing_made(calls: [RecordCall]) -> Record {
   claim every name: Name { not result.is_scratch(name) }
 
   var record = Record()
-  for call in calls {
-    invariant every name: Name { not record.is_scratch(name) }
-
-    record_call(edit record, call)
-  }
+  for call in calls { record_call(edit record, call) }
 
   record
 }

@@ -65,9 +65,9 @@ the same name as `a/b`. Resolve absolute paths and `..` yourself, since they are
 | `record.mark_incomplete(why)` | It depends on something that wasn't traced, so it must be run again. |
 | `rerun.plan(tests, runs, before, now)` | Returns `reruns`, `skipped` and `unwatched`. It fails if two tests have the same name. |
 
-A verdict is `:passed`, `:failed` or `:unfinished`. A `Reason` can be printed, or matched by its case
-(src/reasons.stet). `before` is only used to find unwatched changes. To keep runs and snapshots for
-next time, use `json.encode` and `json.decode`. Runs that were saved before there were checks,
+A verdict is `:passed`, `:failed` or `:unfinished`. A `Reason` can be printed, or matched by its
+case (src/reasons.stet). `before` is only used to find unwatched changes. To keep runs and snapshots
+for next time, use `json.encode` and `json.decode`. Runs that were saved before there were checks,
 searches by pattern or scratch still read. Don't give newer runs to a version from before checks and
 searches, which would ignore both, and could skip a test that they should select.
 
@@ -225,10 +225,10 @@ These still count:
   reads, listings, misses, checks and searches in it would get the same answers from the snapshot.
   So new tests and those with incomplete records are always run.
 - A test's scratch is just the names that it has made so far, and what's inside them. Reading it,
-  listing it or getting a yes about it leaves the record exactly as it was, whatever calls came in
-  between, so it can't get the test rerun or watch anything. Making a name adds no observation and
-  removes none. A record in which nothing was made has no scratch, so no exception for scratch
-  applies to it.
+  listing it with no bad member, or getting a yes about it leaves the record exactly as it was,
+  whatever calls came in between, so it can't get the test rerun or watch anything. Making a name
+  adds no observation and removes none. A record in which nothing was made has no scratch, so no
+  exception for scratch applies to it.
 - A plan finds just the items and groups that a pattern matches, by the rules above. So the index
   that spares it from trying them all overlooks none.
 - Each test is either rerun or skipped, in the order given. One that's rerun has at least one
@@ -246,8 +246,8 @@ These still count:
   saved and read back (proved.stet).
 - Two spellings are the same name exactly when they have the same parts, leaving out empty ones and
   `.`. A spelling is refused exactly when it starts with a slash or has a `..` part, except that `.`
-  itself can't be an item, or be missed or made. A pattern that's accepted is spelled in the same way, and
-  keeps a slash at its end.
+  itself can't be an item, or be missed or made. A pattern that's accepted is spelled in the same
+  way, and keeps a slash at its end.
 - A record becomes incomplete exactly when it's marked so, is given a bad name, member or pattern,
   or a found name that doesn't match, or is given two results for one pattern or two views of one
   name that isn't yet scratch. Two views are two fingerprints, listings or answers to one question;

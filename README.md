@@ -221,60 +221,78 @@ These still count:
 
 ## What's proved
 
-- A test is skipped exactly when it passed, its record is complete and not empty, and all of the
-  reads, listings, misses, checks and searches in it would get the same answers from the snapshot.
-  So new tests and those with incomplete records are always run.
-- A test's scratch is just the names that it has made so far, and what's inside them. Reading it,
-  listing it with no bad member, or getting a yes about it leaves the record exactly as it was,
-  whatever calls came in between, so it can't get the test rerun or watch anything. Making a name
-  adds no observation and removes none. A record in which nothing was made has no scratch, so no
-  exception for scratch applies to it.
-- A plan finds just the items and groups that a pattern matches, by the rules above. So the index
-  that spares it from trying them all overlooks none.
-- Each test is either rerun or skipped, in the order given. One that's rerun has at least one
-  reason. Every reason is true, counts included. It gets each one that's true of it, whatever its
-  verdict, except that a change to a group's members or a pattern's matches is given only as a
-  summary if six or more came or went, and otherwise only one by one.
-- No test gets more than five reasons about the members of one group that it listed, or about the
-  matches of one pattern. Reasons about names that it read, missed or checked are extra, and so are
-  the causes of an incomplete record.
-- Creating an item or a group under a name that a test looked for in vain, by `missed` or by
-  `searched`, selects that test. So does creating one that matches its pattern and that it didn't
-  find, or one that a check said wasn't there, unless that's scratch and the check had said yes
-  before it was made. So does changing an item that it read, unless that was already scratch. These
-  hold whatever else is recorded or added, before or after, and if the runs and the snapshot are
-  saved and read back (proved.stet).
+The proofs start from what your runner gives the package. They can't show that it traced everything,
+that a name really was scratch, or that a fingerprint changes whenever its item does.
+
+Which tests are run:
+
+- Each test is either rerun or skipped, in the order given.
+- A test is skipped exactly when it passed, its record is complete and not empty, and every read,
+  listing, miss, check and search in that record would get the same answer now. So new tests and
+  those with incomplete records are always run.
+- A pattern finds exactly the items and groups that match it, by the rules above.
+- Each of these always gets a test rerun, whatever else is recorded or added, and even after saving
+  and reading back (proved.stet):
+  - Creating an item or a group with a name that the test missed, by `missed` or by `searched`.
+  - Creating something that matches its pattern, and that it didn't find.
+  - Creating something that a check said wasn't there. The exception is scratch for which the same
+    check had said yes before the test made it.
+  - Changing an item that it read, unless that was already its scratch.
+
+Reasons:
+
+- A test that's rerun has at least one reason, and every reason is true, counts included.
+- It gets every reason that applies, whatever its verdict. If six or more of a group's members, or
+  of a pattern's matches, came or went, it gets one summary in place of a reason for each.
+- So it never gets more than five reasons about one group's members or one pattern's matches. Its
+  other reasons don't count toward the five.
+
+Unwatched changes:
+
+- An item is reported exactly when it has changed, and no test watches it in one of the five ways
+  above.
+- If every test could be skipped before an item changed, then afterward the item is reported or some
+  test is rerun.
+
+Scratch:
+
+- A test's scratch is just the names that it has made so far, and what's inside them. A test that
+  made nothing has none. Making a name adds no observation, and removes none.
+- Reading scratch, listing it, or getting a yes to a check about it leaves the record as it was. So
+  that can't get the test rerun, or watch anything. A miss, a no, a search by pattern and a bad
+  member in a listing still count there.
+
+Records, names and snapshots:
+
+- A complete record holds every observation that it was given, apart from those of scratch that
+  don't count. No record holds one that it wasn't given.
+- A record becomes incomplete in just these ways, and then stays so:
+  - You mark it so.
+  - It's given a bad name, member or pattern, or a found name that doesn't match its pattern. No
+    member that a snapshot could list counts as bad.
+  - It's given two different results for one pattern.
+  - It's given two views of a name that isn't yet scratch. Those are: two different fingerprints,
+    listings or answers to one question; a miss with a read, a listing or a yes; "not an item" with
+    a read; or "not a group" with a listing.
 - Two spellings are the same name exactly when they have the same parts, leaving out empty ones and
-  `.`. A spelling is refused exactly when it starts with a slash or has a `..` part, except that `.`
-  itself can't be an item, or be missed or made. A pattern that's accepted is spelled in the same
-  way, and keeps a slash at its end.
-- A record becomes incomplete exactly when it's marked so, is given a bad name, member or pattern,
-  or a found name that doesn't match, or is given two results for one pattern or two views of one
-  name that isn't yet scratch. Two views are two fingerprints, listings or answers to one question;
-  a miss with a read, a listing or a yes; "not an item" with a read; or "not a group" with a
-  listing. It then keeps each of those causes. No member that a snapshot could list counts as bad.
-- A complete record holds all the observations that it was given, except those of scratch that don't
-  count, and no record holds any others.
+  `.`. Patterns are spelled in the same way, but keep a slash at the end.
+- A name is bad exactly when it starts with a slash or has a `..` part. Also, `.` itself can't be an
+  item, or be missed or made.
 - A snapshot holds just the items and groups that were added, and the groups that they're in. Each
   group lists all of its direct members, and nothing else.
-- An item is reported as unwatched exactly when it has changed and no test watches it in one of the
-  five ways above.
-- No change slips by: if every test could be skipped before an item changed, then afterward the item
-  is reported or some test is rerun.
-- Runs that are saved as JSON read back the same. So do a snapshot's items, groups and members,
-  though the groups and members may be in another order.
-- No call panics or loops forever, unless memory runs out. `stet add` still mentions three guards
-  and two loops, since it doesn't look at the proofs that rule them out.
+- Runs that are saved as JSON read back the same. So does a snapshot's saved form, though its groups
+  and members may be in another order.
 
-The proofs start from what your runner gives the package. They can't show that it traced everything,
-or that a fingerprint changes whenever its item does.
+No call panics or loops forever, unless memory runs out. `stet add` still warns of a few guards and
+loops, since it doesn't look at the proofs that rule them out.
 
 ## What's only tested
 
 - That each member which no group could have is found to be bad.
 - Which patterns are bad.
-- The words for each reason and error, and which cause an incomplete record gives for something bad
-  or for two views.
+- The words for each reason and error.
+- That an incomplete record gives the right cause for each bad input or pair of views, and leaves
+  none out.
 - That no reason is given twice, such as "is gone" for an item that was both read and checked.
 - How long recording and planning take, whatever the patterns.
 - The exact JSON that's saved, and that it's refused if it's cut short, has lost a field, repeats an
@@ -293,6 +311,8 @@ plan takes about 10 ms, and the whole program 22 MB (test/big_change.stet). Reco
 reads of scratch, and then saving and planning, takes about half a second (test/scratch.stet).
 
 If 20,000 tests each have a pattern of their own among 200,000 items, a plan takes about 0.2 s
-(test/searches.stet). A pattern is tried once however many tests share it, and only on the names
-that have its rarest run of plain text, such as `conftest.py`. So one with little plain text, such
-as `**/*`, is tried on them all. Trying it takes at most its length times the name's.
+(test/searches.stet), as long as each pattern has a run of plain text that few names have, such as
+`conftest.py`. A pattern is tried once however many tests share it, on every name that has its
+rarest run. So one with little plain text, such as `**/*`, is tried on them all. Trying it takes at
+most its length times the name's. If every run is common, as in `os1/*/arch2/*/py3/*/case4/*.json`,
+a plan of that size can take minutes (REVIEWS.md).

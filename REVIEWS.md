@@ -67,3 +67,100 @@ A test can be rerun every time for nothing:
    listing of `w` would be let off, yet README.md advises a search in place of a listing.
 9. **A search inside a folder with `[` in its name,** as in `app/[id]/*.ts`. The record is always
    incomplete, since there's no way to escape the bracket.
+
+## 2027-01-07, a second review, at db4bfc8
+Two bugs, both in shipping a program that imports the package. No plan broke the written rules. The
+code hasn't changed, so the bug and the gaps above still stand.
+
+### What was tried
+This looked where the first review didn't, again through programs that used `stet add`.
+- `stet release` and `stet prove` of callers: README.md's three examples, the demo, a small program
+  for each call, and a package that wraps this one. `stet release` of the package itself passes.
+- Three older versions (2c48844, b6189d5 and d4fe192), with 3,000 random projects each. Their saved
+  runs all read back and skip the same tests. The last two also give the very same plans.
+- Eleven real Python tests, traced with strace, under seven changes. Each one that was skipped was
+  run again, to see whether its output had changed. Gaps 10 and 11 came from this.
+- Saves of up to 2.3 GB, from 20,000 tests with 1,000 reads each. That one is written and read back
+  in 6 s, and planned in 1 s.
+- One test with 200,000 gaps, fallbacks, checks, listings, patterns or misses in its scratch, and a
+  snapshot with 200,000 empty groups. Each step took under a second.
+
+Callers built for JavaScript or WebAssembly weren't tried.
+
+### Bug: a program that calls `add_group` or `checked_group` can't be released
+**Input.** With Stet 20270105-b000e3838, run `stet new caller tool`, and empty its src/ and test/.
+In it, run `stet add PATH/TO/THIS/FOLDER local/rerun`, and save README.md's second example (under
+"Searches by pattern, and checks") as src/main.stet. Run `stet needs src/main.stet --fix`, and then
+`stet release`. This shorter program fails too:
+
+```stet
+import local/rerun { Snapshot }
+
+fn main() {
+  var now = Snapshot()
+  now.add_group("g")
+  Console.print("{now.groups.size}")
+}
+```
+
+**Right answer.** It's released. SPEC.md asks for "a package that other programs import", and these
+callers have no claims of their own. README.md's other two examples are released. So is the shorter
+program with the package as it was at b6189d5, though not at d4fe192.
+
+**What it did.** No release is built, and a plain `stet prove` fails in the same way. For the
+example, it says:
+
+```text
+deps/local.rerun/src/snapshot.stet:23: not proved: its proof doesn't get past `Name.parse`, and Stet can't say why.
+deps/local.rerun/src/record.stet:36: not proved: its proof doesn't get past `Name.parse`, and Stet can't say why.
+release: FAILED: 2 claims aren't proved (deps/local.rerun/src/record.stet:36, deps/local.rerun/src/snapshot.stet:23).
+```
+
+Any one of these is enough, in a caller that's released without it:
+
+| The caller uses | What isn't proved |
+|-|-|
+| `snapshot.add_group` | src/snapshot.stet:23 |
+| `json.decode<Snapshot>(json.encode(snapshot))` | src/snapshot.stet:23 |
+| `record.checked_group` | src/record.stet:36 |
+
+So a runner that keeps its snapshot for next time, as README.md advises, can't be released. Nor can
+a package that calls `add_group`. `stet build` works, and the program then prints the right answers.
+`stet prove deps` proves all 250 claims, but the release still fails afterward. Stet says that this
+may be a gap of its own. The gate doesn't show it.
+
+### Bug: `stet prove --thorough` fails in a program that makes a plan
+**Input.** The same steps with README.md's first or third example, and `stet prove --thorough` in
+place of `stet release`.
+
+**Right answer.** It passes, as it does in this repository, and as `stet release` does for the same
+callers. A project with a gate like this one's couldn't land a change that uses the package.
+
+**What it did.** It failed for all three examples, and for a caller with just one read and one plan:
+
+```text
+deps/local.rerun/src/search.stet:51: not proved: no proof was found. The search reached its limit where the function ends at line 58.
+  It couldn't prove `patterns.has(pattern)` when `result.has(pattern)`.
+```
+
+### For the owner to decide
+These follow the written rules too, and are numbered on from those above.
+
+A test can be skipped though it would now see something else:
+
+10. **An item that's moved or linked into scratch.** A test made `work`, hard-linked `data/in.txt`
+    as `work/in`, and read that. Another moved it there and back. Both were skipped once
+    `data/in.txt` was edited, and both printed something else when they were run. A copy is safe,
+    since it's traced as a read. README.md doesn't tell runners to record a read of what's moved or
+    linked.
+11. **Resolving links and `..` loses a dependency.** README.md tells runners to settle both first.
+    A test read `current/conf`, where `current` is a link to `v1`, so it's recorded as `v1/conf`.
+    It's skipped once the link points to `v2`, though that's reported if the link is in the
+    snapshot. One that read `v1/../data/in.txt` is skipped once `v1` is gone, and fails if it's run.
+    README.md doesn't say to record the link, or the group that was passed through.
+
+A test can be rerun every time for nothing:
+
+12. **An empty name is taken for `.`.** Python says no to `isdir("")`, as when a test checks the
+    folder of a bare file name. Recorded as `checked_group("", false)`, that always gets ". is now a
+    group". `missed("")` makes the record incomplete.

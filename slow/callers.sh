@@ -106,3 +106,13 @@ fn main() {
   Console.print("{json.decode<Snapshot>(json.encode(Snapshot())).groups.size}")
 }
 END
+
+# Each of these has Stet prove some of the package's claims again, for just the calls that are used.
+own_claim='fn twice(count: Size) -> Int {
+  claim result >= count
+
+  count * 2
+}'
+
+printf '%s\n\n%s\n' "$every_call" "$own_claim" | try with_a_claim "$every_call_prints"
+printf 'must not panic\n\n%s\n' "$every_call" | try without_panics "$every_call_prints"

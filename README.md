@@ -66,7 +66,7 @@ the same name as `a/b`. Resolve absolute paths and `..` yourself, since they are
 | `rerun.plan(tests, runs, before, now)` | Returns `reruns`, `skipped` and `unwatched`. It fails if two tests have the same name. |
 
 A verdict is `:passed`, `:failed` or `:unfinished`. A `Reason` can be printed, or matched by its
-case (src/reasons.stet). `before` is only used to find unwatched changes. To keep runs and snapshots
+case (reasons.stet). `before` is only used to find unwatched changes. To keep runs and snapshots
 for next time, use `json.encode` and `json.decode`. Runs that were saved before there were checks,
 searches by pattern or scratch still read. Don't give newer runs to a version from before checks and
 searches, which would ignore both, and could skip a test that they should select.

@@ -1,11 +1,11 @@
 // Laws about several calls. This file is only here for its proofs, so users can't import it.
 
 import json
+import ./reasons { equal_run_stands, still_stands }
 import ./rerun { Entry, Name, Pattern, Record, Run, Snapshot, Verdict }
 import ./src/changes { change_of, watches, watching_tells_apart }
 import ./src/names { could_be_member }
 import ./src/patterns { matches }
-import ./src/reasons { equal_run_stands, still_stands }
 import ./src/record { forgets_nothing }
 import ./src/snapshot { SavedSnapshot, has_groups_of, loses_nothing, restores }
 

@@ -7,10 +7,10 @@ pub module
 must not panic
 must terminate
 
+import ./reasons
 import ./src/changes
 import ./src/names
 import ./src/patterns
-import ./src/reasons
 import ./src/record
 import ./src/search
 import ./src/snapshot

@@ -2,7 +2,7 @@
 
 import ./names { Entry, Name }
 import ./patterns { Pattern, matches }
-import ./reasons { still_stands }
+import ../reasons { still_stands }
 import ./record { Record, Run }
 import ./search { matched_by_any }
 import ./snapshot { Snapshot, listing_shows }

@@ -54,7 +54,12 @@ fn find_matches(patterns: Set<Pattern>, entries: [Entry]) -> Matches {
   matchers = patterns.map(pattern => Matcher(pattern))
   index = Index(clues_of(matchers), entries)
   var all = Matches()
-  for matcher in matchers { all[matcher.pattern] = matches_of(matcher, entries, index) }
+  for done, matcher in matchers {
+    invariant every pattern: Pattern { all.has(pattern) == patterns.keys()[..done].has(pattern) }
+
+    all[matcher.pattern] = matches_of(matcher, entries, index)
+  }
+
   all
 }
 

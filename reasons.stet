@@ -1,13 +1,15 @@
 // Why one test's last verdict no longer stands.
+//
+// This module is private. It's beside rerun.stet so that `reasons_to_rerun` can be `internal`.
 
-part proofs/reasons
+part src/proofs/reasons
 
-import ./differences { compare, count_only_in, is_big_change }
-import ./names { Entry, Name }
-import ./patterns { Pattern }
-import ./record { Gap, Record, Run }
-import ./search { Matches, finds, is_result }
-import ./snapshot { Snapshot }
+import ./src/differences { compare, count_only_in, is_big_change }
+import ./src/names { Entry, Name }
+import ./src/patterns { Pattern }
+import ./src/record { Gap, Record, Run }
+import ./src/search { Matches, finds, is_result }
+import ./src/snapshot { Snapshot }
 
 pub type Reason =
   | new_test
@@ -238,8 +240,9 @@ pub spec fn answers_searches(current: Matches, record: Record, now: Snapshot) ->
   }
 }
 
-// Returns every reason that a test is due, and none if its verdict still stands.
-pub fn reasons_to_rerun(run: Run, now: Snapshot, current: Matches) -> List<Reason> {
+// Returns every reason that a test is due, and none if its verdict still stands. This mustn't be
+// `pub`, or its `proved require` would have every release of a runner prove these claims again.
+internal fn reasons_to_rerun(run: Run, now: Snapshot, current: Matches) -> List<Reason> {
   proved require answers_searches(current, run.record, now)
   claim result.is_empty() == still_stands(run, now)
   claim is_brief(result)

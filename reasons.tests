@@ -1,5 +1,5 @@
-import ./helpers { passed, snapshot_of }
-import ./search
+import ./src/helpers { passed, snapshot_of }
+import ./src/search
 
 fn reasons_for(run: Run, now: Snapshot) -> List<Reason> {
   reasons_to_rerun(run, now, search.search(Set.of(run.record.searches.keys()), now))

@@ -28,7 +28,11 @@ fn is_edge(text: Str, at: Int) -> Bool { text.get(at) is none | some('/') }
 
 // Reads a name, dropping any "." parts and extra slashes. Returns none for an absolute path or one
 // with "..", since only the caller can tell which other name it stands for.
-pub fn Name.parse(text: Str) -> Name? {
+pub fn Name.parse(text: Str) -> Name? { spelled_name(text) }
+
+// This is kept apart from `Name.parse`, and must have no other caller. In a program that imports
+// the package, Stet can't prove a function that both calls this directly and names it in a claim.
+fn spelled_name(text: Str) -> Name? {
   claim (result is none) == (text.starts_with("/") or text.bytes.parts('/').has(".."))
   claim if result is some(name) { steps(Str(name)) == steps(text) }
 

@@ -280,24 +280,12 @@ pub fn Record.searched_by_pattern(edit self, pattern: Str, found: [Text]) {
     return
   }
 
-  matcher = Matcher(search)
-  var seen = Set<Entry>()
-  for name in found {
-    entry = Entry.parse(name) else {
-      @gaps.add(:bad_name(name))
-      return
-    }
-
-    if not matcher.accepts(entry) {
-      @gaps.add(:bad_match(search, name))
-      return
-    }
-
-    seen.add(entry)
+  seen = entries_found(search, found) catch gap {
+    @gaps.add(gap)
+    return
   }
 
-  // These steps make the proof of when there's a gap quick and steady.
-  prove all_match(search, found) and are_spelled(seen, found)
+  // This step makes the proof of when there's a gap quick and steady.
   prove if @searches.get(search) is some(earlier) {
     (earlier == seen) == are_spelled(earlier, found)
   }
@@ -308,6 +296,22 @@ pub fn Record.searched_by_pattern(edit self, pattern: Str, found: [Text]) {
 
   if not @searches.has(search) { @question_count += 1 }
   @searches[search] = seen
+}
+
+// Reads the names that a search found, and fails at the first one that it couldn't have.
+fn entries_found(pattern: Pattern, found: [Text]) -> Set<Entry> fails Gap {
+  claim succeeds == all_match(pattern, found)
+  claim if succeeds { are_spelled(result, found) }
+
+  matcher = Matcher(pattern)
+  var entries = Set<Entry>()
+  for name in found {
+    entry = Entry.parse(name) else fail :bad_name(name)
+    if not matcher.accepts(entry) { fail :bad_match(pattern, name) }
+    entries.add(entry)
+  }
+
+  entries
 }
 
 // Records that the test asked whether a name is an item, and the answer. The item's contents don't

@@ -368,3 +368,44 @@ test "a search that ends in scratch keeps its misses, and not its read" {
   expect outcome(run, project, "{project} local=1") == (["local now exists"], [])
   expect outcome(run, project, "{project} local=1 s=2") == (["local now shadows s"], ["s created"])
 }
+
+test "a test that made a name depends on the group that it made it in" {
+  run = script(record => {
+    record.made("out/log.txt")
+    record.read("out/log.txt", "1")
+  })
+
+  before = "t.py=1 out/"
+  expect outcome(run, before, before) == ([], [])
+  expect outcome(run, before, "t.py=1") == (["the group out is gone"], [])
+  expect outcome(run, before, "t.py=1 out=1") == (["the group out is gone"], ["out created"])
+}
+
+test "unless that's the top group, or was already its scratch" {
+  nested = script(record => {
+    for name in ["work", "work/a", "work/a/b.txt"] { record.made(name) }
+  })
+
+  backward = script(record => {
+    for name in ["out/x", "out"] { record.made(name) }
+  })
+
+  expect outcome(nested, "t.py=1", "t.py=1") == ([], [])
+  expect outcome(backward, "t.py=1", "t.py=1") == (["the group out is gone"], [])
+}
+
+test "making a name in a group that wasn't there is two views of that group" {
+  run = script(record => {
+    if each(true, false) { record.missed("out") } else { record.checked_group("out", false) }
+    record.made("out/x")
+  })
+
+  expect outcome(run, "t.py=1", "t.py=1").0
+    == ["its record is incomplete: out changed while the test ran", "the group out is gone"]
+}
+
+test "a record that only made a name in a group isn't empty" {
+  run = fresh_or_saved(passed(record => record.made("out/a/x")))
+  expect outcome(run, "out/a/", "out/a/") == ([], [])
+  expect outcome(run, "out/a/", each("out/", "")) == (["the group out/a is gone"], [])
+}

@@ -168,6 +168,13 @@ test "a run from before there was scratch still reads, and is saved as it was" {
   expect json.encode(runs["t"]) == saved
 }
 
+test "a run from before making a name depended on its group is judged as it was" {
+  saved = `{"verdict":"passed","record":{"reads":{"t.py":"1"},"listings":{},"misses":{},"gaps":[],"scratch":["out/log.txt"],"scratch_count":1}}`
+  runs = Map.of_pairs([(Text("t"), json.decode<Run>(saved))])
+  expect rerun.plan(["t"], runs, snapshot_of("t.py=1 out/"), snapshot_of("t.py=1")).skipped == ["t"]
+  expect json.encode(runs["t"]) == saved
+}
+
 test "a run with no checks or searches is saved as it was before" {
   run = passed(record => {
     record.read("a", "1")

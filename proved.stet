@@ -178,6 +178,28 @@ pub fn read_then_change(
   is_selected(record, now, suite)
 }
 
+// A test that made a name is never skipped once the group that it made it in is gone, unless that
+// group was already its scratch.
+pub fn make_then_lose_group(
+  name: Name,
+  take earlier: Record,
+  spelling: Str,
+  later_calls: [RecordCall],
+  now: Snapshot,
+  suite: Suite,
+) -> Bool {
+  proved require Name.parse(spelling) == name and not now.groups.has(name.parent())
+  proved require not earlier.is_scratch(name.parent())
+  proved require suite.tests.has(suite.test)
+  claim succeeds == suite.tests.all_distinct(test => test)
+  claim if succeeds { result }
+
+  var record = earlier
+  record.made(spelling)
+  record_calls(edit record, later_calls)
+  is_selected(record, now, suite)
+}
+
 // Reading back what a test made never gets it rerun, and nor does listing it or finding that it's
 // there. Whatever calls came in between, it leaves no trace in the record, so no plan can differ.
 pub fn make_then_read_back(

@@ -233,11 +233,9 @@ fn Memory.used_in_place_of(self, path: Str) -> List<Text> {
 // Whether the test read this file or looked for it in vain. If it came or went, it's enough that
 // the test listed its folder, asked whether it's a file, or searched by a pattern that it matches.
 fn Memory.watches(self, path: Str, came_or_went: Bool) -> Bool {
-  (start, name) = path.cut_last('/')
-  folder = if name is none { "." } else { start }
   @queries.has(:file(path))
     or @queries.has(:anything(path))
-    or (came_or_went and @queries.has(:folder(folder)))
+    or (came_or_went and @queries.has(:folder(folder_of(path))))
     or (came_or_went and @queries.has(:is_file(path)))
     or (came_or_went
       and @queries.any(query => query is :search(pattern) and is_match(pattern, path)))
@@ -456,19 +454,35 @@ type Trial {
 
 fn is_within(path: Str, root: Str) -> Bool { "{path}/".starts_with("{root}/") }
 
-// Leaves nothing at this path or inside it, in a folder that exists.
+fn folder_of(path: Str) -> Text {
+  if path.cut_last('/') is (folder, some(_)) { folder } else { "." }
+}
+
+// Leaves nothing at this path or inside it. The folder that it's in stays, even if it's left empty.
 fn World.clear(edit self, path: Str) {
+  folder = folder_of(path)
+  if folder != "." and @list(folder) is not none { @folders.add(folder) }
   @files.retain((file, _) => not is_within(file, path))
-  @folders.retain(folder => not is_within(folder, path))
-  if path.cut_last('/') is (parent, some(_)) { @folders.add(parent) }
+  @folders.retain(other => not is_within(other, path))
 }
 
 fn Trial.owns(self, path: Str) -> Bool { @made.any(root => is_within(path, root)) }
 
-fn Trial.make(edit self, path: Str) {
+// As on a real disk, this fails if there's no folder to make it in.
+fn Trial.make(edit self, path: Str) -> Bool {
+  folder = folder_of(path)
+  if folder != "." {
+    @note(:is_folder(folder))
+    if @world.list(folder) is none {
+      @record.checked_group(folder, false)
+      return false
+    }
+  }
+
   @world.clear(path)
   @made.push(path)
   @record.made("./{path}")
+  true
 }
 
 fn Trial.read(edit self, place: Place) -> Query {
@@ -507,14 +521,8 @@ fn try_out(actions: [Action], world: World) -> Trial {
   var trial = Trial { world }
   for at, action in actions {
     match action {
-      :write(place) => {
-        trial.make(place.path)
-        trial.world.files[place.path] = "step {at}"
-      }
-      :make_folder(place) => {
-        trial.make(place.path)
-        trial.world.folders.add(place.path)
-      }
+      :write(place) => if trial.make(place.path) { trial.world.files[place.path] = "step {at}" }
+      :make_folder(place) => if trial.make(place.path) { trial.world.folders.add(place.path) }
       :clean_up(place) => if trial.owns(place.path) { trial.world.clear(place.path) }
       :read(place) => {
         query = trial.read(place)
@@ -541,15 +549,9 @@ fn Query.subject(self) -> Text {
   }
 }
 
-// Outside its scratch, a test only ever brings folders into being, or changes what they hold.
+// Outside its scratch, a test only ever changes what folders hold.
 fn clashes(earlier: Sight, later: Sight) -> Bool {
-  if earlier.query == later.query { return earlier.answer != later.answer }
-
-  saw_no_folder = earlier.query is :anything(_)
-    or (earlier.query is :is_folder(_) and not earlier.answer.is_folder)
-  earlier.query.subject() == later.query.subject()
-    and saw_no_folder
-    and (later.query is :folder(_) or later.answer.is_folder)
+  earlier.query == later.query and earlier.answer != later.answer
 }
 
 fn expect_plans_with_scratch(actions: [Action], before: World, others: [World]) {
@@ -602,8 +604,8 @@ test "so is one that takes any three steps around one name" {
     :probe(:search(:in_a)),
   ]
 
-  // These have nothing, then "ab" and "a/b", and then "a/b/c".
-  worlds = [0, 6, 16].map(world_of)
+  // These have nothing, then "ab" and "a/b", then "a/b/c", and then an empty "a".
+  worlds = [0, 6, 16].map(world_of) + [World { folders: Set.of([Text("a")]) }]
   (first, before) = (each(choices), each(worlds))
   for second in choices {
     for third in choices {

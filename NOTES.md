@@ -1,13 +1,7 @@
 # Notes
 
 ## Open questions
-- Should a miss, or a no to a check, still count when the name is already scratch? The ticket only
-  lets off what a test found there, and rule 2 says "always", so they count. A test that made
-  `lock`, deleted it and missed it is rerun if `lock` is created. One that read `x`, and then made,
-  deleted and missed it, is always rerun, since `x` either "is gone" or "now exists".
-- If a check said yes before the test made that name, and no afterward, which answer counts? It's
-  taken to be the yes, since only that one came from outside the test. So the test is rerun if the
-  name is gone, and not if it's there.
+None.
 
 ## Rules that must always hold
 1. A test is skipped only if it passed and everything it observed is unchanged, apart from what it
@@ -30,6 +24,9 @@
 10. Reading back what it made never gets a test rerun. Nor does listing it, or finding that it's
     there. A name that a test made, and everything inside it, is that test's scratch from then on.
 11. Scratch changes nothing for a record in which nothing was made.
+12. A test that made a name is never skipped once the group that it made it in is gone, unless that
+    group was already its scratch. That leaves out runs that were saved before this rule.
+13. A program that only uses the package can be released, whichever calls it makes.
 
 ## Other rules
 - Names are paths, and groups are like folders: `a/b` is a member of `a`.
@@ -71,6 +68,10 @@
   The later of two fingerprints, listings, answers or results is the one that's kept.
 - Once a name is scratch, no view of it clashes with another or replaces it. Making a name undoes
   nothing: what the test saw of it before still counts, and so do two views from before.
+- A miss, or a no to a check, counts even when the name is already scratch. So a test that read `x`,
+  and then made, deleted and missed it, is always rerun.
+- If a check said yes before the test made that name, and no afterward, the yes counts. That goes
+  for the yes that comes from making a name in a group, too.
 - A listing with a bad member makes a record incomplete even if the group is scratch.
 - A search by pattern is compared only with itself, and not with a read, listing, miss or check.
 - Views of different names aren't compared. A test that lists `g` without `x`, and then reads `g/x`,

@@ -61,7 +61,7 @@ the same name as `a/b`. Resolve absolute paths and `..` yourself, since they are
 | `record.searched_by_pattern(pattern, found)` | It searched by this pattern. Give the full names of all that it found, in any order, or none. Those that are groups end with a slash. |
 | `record.checked_item(name, is_item)` | It asked whether this is an item, and got this answer. |
 | `record.checked_group(name, is_group)` | It asked whether this is a group, and got this answer. |
-| `record.made(name)` | It wrote this whole item, or created this empty group, which is now its scratch. |
+| `record.made(name)` | It wrote this whole item, or created this empty group, which is now its scratch. It depends on the group that it did that in. |
 | `record.mark_incomplete(why)` | It depends on something that wasn't traced, so it must be run again. |
 | `rerun.plan(tests, runs, before, now)` | Returns `reruns`, `skipped` and `unwatched`. It fails if two tests have the same name. |
 
@@ -161,8 +161,9 @@ For six or more it gets one `:matches_changed(pattern, added, removed)` instead,
 Call `made` when a test writes a whole item or creates an empty group, in order among your other
 calls. From then on, that name and everything inside it is the test's *scratch*. The test isn't
 rerun for what it reads back there, lists there or finds to be there, and none of that watches
-anything. So a leftover is still reported, and a record with nothing else is empty. Two views of
-scratch don't make a record incomplete. Other tests that see the same name are judged as usual.
+anything. So a leftover is still reported, and none of that keeps a record from being empty. Two
+views of scratch don't make a record incomplete. Other tests that see the same name are judged as
+usual.
 
 ```stet
 import local/rerun { Record, Run, Snapshot }
@@ -198,6 +199,10 @@ unwatched: work/log.txt was created
 
 These still count:
 
+- **The group that a name was made in,** unless that's `.` or was already scratch. Making
+  `out/log.txt` counts in every way as a yes to whether `out` is a group, asked just before. So the
+  test is rerun with "the group out is gone", and its record is incomplete if it had missed `out`.
+  A run that was saved before this rule is judged without it, until its test is run again.
 - **Searches by pattern, and listings of groups further up,** even where they show scratch. A test
   that makes `s` and then lists `.` is rerun with "s was removed from ." once `s` is gone. If it
   lists `.` both before and after, its record is incomplete.
@@ -215,6 +220,9 @@ These still count:
 - **Call `made` only if nothing that was there survives.** Appending to an item doesn't make it, and
   nor does `mkdir -p` of a group that exists. If creating it would have failed had the name been
   taken, record a miss first.
+- **Record each group that a test makes on the way,** from the outermost in. If `mkdir -p out/logs`
+  creates both, call `made` for `out` and then for `out/logs`. Otherwise `out` is taken to have been
+  there already, and the test is rerun whenever it isn't.
 - **Use one name for each thing.** Names are compared byte for byte, so settle case, backslashes and
   links first.
 - **Replace a test's run each time that it's run,** whatever the verdict.
@@ -238,6 +246,7 @@ Which tests are run:
   - Creating something that a check said wasn't there. The exception is scratch for which the same
     check had said yes before the test made it.
   - Changing an item that it read, unless that was already its scratch.
+  - Removing the group that it made a name in, unless that was already its scratch.
 
 Reasons:
 
@@ -257,7 +266,8 @@ Unwatched changes:
 Scratch:
 
 - A test's scratch is just the names that it has made so far, and what's inside them. A test that
-  made nothing has none. Making a name adds no observation, and removes none.
+  made nothing has none. Making a name records a yes to the group that it's directly in, unless
+  that's `.` or already scratch, and changes no other observation.
 - Reading scratch, listing it, or getting a yes to a check about it leaves the record as it was. So
   that can't get the test rerun, or watch anything. A miss, a no, a search by pattern and a bad
   member in a listing still count there.
@@ -265,7 +275,7 @@ Scratch:
 Records, names and snapshots:
 
 - A complete record holds every observation that it was given, apart from those of scratch that
-  don't count. No record holds one that it wasn't given.
+  don't count. No record holds one that it wasn't given, except for the yes that comes from `made`.
 - A record becomes incomplete in just these ways, and then stays so:
   - You mark it so.
   - It's given a bad name, member or pattern, or a found name that doesn't match its pattern. No

@@ -354,7 +354,9 @@ test "a test that read an item, and then made and missed it, is always rerun" {
   })
 
   expect outcome(run, project, project) == (["workshop/x now exists"], [])
-  expect outcome(run, project, "t.py=1") == (["workshop/x is gone"], [])
+  expect outcome(run, project, "t.py=1 workshop/") == (["workshop/x is gone"], [])
+  expect outcome(run, project, "t.py=1")
+    == (["workshop/x is gone", "the group workshop is gone"], [])
 }
 
 test "a search that ends in scratch keeps its misses, and not its read" {

@@ -82,7 +82,8 @@ pub fn Record.new() -> Record {
 }
 
 // Records that the test wrote a whole item, or created an empty group. From now on, that name and
-// everything inside it is its scratch. What it saw there before still counts.
+// everything inside it is its scratch. What it saw there before still counts. It couldn't have
+// done that without the group that the name is in, so this also counts as a yes to that group.
 pub fn Record.made(edit self, name: Str) {
   claim every other: Name {
     @is_scratch(other)
@@ -90,9 +91,19 @@ pub fn Record.made(edit self, name: Str) {
         or (Name.parse_below_top(name) is some(made) and (other == made or other.is_inside(made))))
   }
 
-  claim @has_gap() == ((old self).has_gap() or Name.parse_below_top(name) is none)
+  claim every group: Name {
+    if (old self).needs_group(name, group) {
+      @group_checks.get(group) == true
+    } else {
+      @group_checks.get(group) == (old @group_checks).get(group)
+    }
+  }
+
+  claim @has_gap() == ((old self).has_gap() or not (old self).can_make(name))
   claim identical(self, Record {
     ..old self,
+    group_checks: @group_checks,
+    question_count: @question_count,
     scratch: @scratch,
     scratch_count: @scratch_count,
     gaps: @gaps,
@@ -103,6 +114,8 @@ pub fn Record.made(edit self, name: Str) {
     return
   }
 
+  group = made.parent()
+  if group != top { @checked_group(Str(group), true) }
   if @has_made(made) { return }
   @scratch.add(made)
   @scratch_count += 1
@@ -512,6 +525,20 @@ spec fn Record.can_check_group(self, name: Str, is_group: Bool) -> Bool {
     and (@is_scratch(group)
       or ((not @group_checks.has(group) or @group_checks.get(group) == is_group)
         and if is_group { not @misses.has(group) } else { not @listings.has(group) }))
+}
+
+// Whether making the name would count as a yes to this group.
+spec fn Record.needs_group(self, name: Str, group: Name) -> Bool {
+  Name.parse_below_top(name) is some(made)
+    and made.parent() == group
+    and group != top
+    and not @is_scratch(group)
+}
+
+spec fn Record.can_make(self, name: Str) -> Bool {
+  Name.parse_below_top(name) is some(made)
+    and (not @needs_group(name, made.parent())
+      or (not @misses.has(made.parent()) and @group_checks.get(made.parent()) != false))
 }
 
 spec fn Record.can_search(self, pattern: Str, found: [Text]) -> Bool {

@@ -37,6 +37,7 @@ fn main() {
   leftovers = List.filled_by(leftover_count, number => "out/logs/{number}.txt")
   var before = Snapshot()
   before.add("t.py", "1")
+  for group in ["tmp", "out/logs"] { before.add_group(group) }
 
   var now = copy before
   for name in leftovers { now.add(name, "2") }

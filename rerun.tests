@@ -411,3 +411,23 @@ test "a record that only made a name in a group isn't empty" {
   expect outcome(run, "out/a/", "out/a/") == ([], [])
   expect outcome(run, "out/a/", each("out/", "")) == (["the group out/a is gone"], [])
 }
+
+test "a search by an extended glob is always rerun" {
+  pattern = each("fx/@(a|b).json", "fx/+(a).json", "fx/!(b).json", "fx/?(a).json", "fx/*(a).json")
+  run = script(record => record.searched_by_pattern(pattern, []))
+  cause = "\"{pattern}\" isn't a relative path whose only wildcards are *, ? and a ** part"
+  expect outcome(run, "t.py=1", each("t.py=1", "t.py=1 fx/a.json=1")).0
+    == ["its record is incomplete: {cause}"]
+}
+
+test "other round brackets are plain text" {
+  run = script(record => {
+    record.searched_by_pattern("app/*/(shop)/*.ts", ["app/en/(shop)/a.ts"])
+    record.searched_by_pattern("@types/c++/*.h", [])
+  })
+
+  before = "t.py=1 app/en/(shop)/a.ts=1"
+  expect outcome(run, before, before) == ([], [])
+  expect outcome(run, before, "{before} app/en/(shop)/b.ts=1")
+    == (["app/en/(shop)/b.ts now matches app/*/(shop)/*.ts"], [])
+}

@@ -200,7 +200,8 @@ test "a saved miss is refused if its spelling could never match" {
 }
 
 test "a saved search is refused if its pattern is bad, or it or a name is misspelled" {
-  (good, bad) = each(("p/*", "./p/*"), ("p/*", "p/*//"), ("p/*", "p/[*"), ("p/x", "p//x"))
+  (good, bad) =
+    each(("p/*", "./p/*"), ("p/*", "p/*//"), ("p/*", "p/[*"), ("p/*", "p/@(x|y)"), ("p/x", "p//x"))
   expect json.try_decode<Run>(saved_run.replace(good, bad)) is none
 }
 

@@ -1,5 +1,6 @@
 // Compares searches by pattern with a slow, plain matcher, which uses none of the package's code.
 
+import json
 import rerun { Record, Run, Snapshot }
 
 // Whether a pattern matches a path. Both are in their one spelling, and a group's ends with a
@@ -139,4 +140,36 @@ test "so do any patterns, among any items" (
     }),
     items.map(parts => parts.map(part => part.text).join("/")),
   )
+}
+
+// Whether a shell would take some of this for syntax that the package doesn't have.
+fn has_other_syntax(pattern: Str) -> Bool {
+  openings: List<Text> = ["[", `{`, `\`, "@(", "+(", "!(", "?(", "*("]
+  openings.any(opening => pattern.contains(opening))
+    or pattern.split('/').any(part => part.contains("**") and part != "**")
+}
+
+fn expect_refused_just_for_other_syntax(pattern: Str) {
+  expect searcher_by(pattern, []).record.gaps.is_empty() == not has_other_syntax(pattern)
+
+  saved = json.encode(searcher_by("x", [])).replace(`"x"`, json.encode(pattern))
+  expect (json.try_decode<Run>(saved) is none) == has_other_syntax(pattern)
+}
+
+test "a pattern is refused exactly when it has another tool's syntax, for any two characters" {
+  set_time_limit(120s)
+  (before, after) = each(("a", "b"), ("a/x", ""), ("é", "x/"))
+  for first in ' '..='~' {
+    for second in ' '..='~' {
+      if first == '/' or second == '/' { continue }
+      expect_refused_just_for_other_syntax("{before}{Char(first)}{Char(second)}{after}")
+    }
+  }
+}
+
+test "and wherever that is in a short pattern" {
+  set_time_limit(120s)
+  for pattern in joinings(["a", "(", ")", "@", "+", "!", "?", "*", "a/", "*/"], "", 4) {
+    expect_refused_just_for_other_syntax(pattern)
+  }
 }

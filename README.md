@@ -150,7 +150,10 @@ not the groups along the way exist. A pattern is spelled like a name, so `./a//*
 
 `found` has to be all that match by these rules. If your glob leaves out hidden files or folders,
 add them, or the test will always be rerun. A record is incomplete if a pattern is a bad name for an
-item, holds `[`, `{` or `\`, or has `**` within a longer part. For `*.{c,h}`, record two searches.
+item, holds `[`, `{` or `\`, or has `**` within a longer part. So it is if a `(` comes straight
+after `@`, `+`, `!`, `?` or `*`, since extended globs aren't understood, and a save that holds such a
+pattern is refused. Other round brackets are plain text. For `*.{c,h}` or `*.@(c|h)`, record two
+searches.
 
 A test gets a reason for each name that now matches or no longer does, up to five for each pattern.
 For six or more it gets one `:matches_changed(pattern, added, removed)` instead, which prints as

@@ -9,12 +9,14 @@ pub type Pattern = distinct Text where is_pattern(it)
 
 // Other tools give these a meaning, so taking them literally would overlook what a test would find.
 const foreign_syntax = ascii_set("[\{\\")
+const extended_globs: List<Text> = ["@(", "+(", "!(", "?(", "*("]
 
 fn is_pattern(text: Str) -> Bool {
   stem = text.trim_suffix("/")
   Name.of(stem) is some(name)
     and name != top
     and stem.find_in(foreign_syntax) is none
+    and not extended_globs.any(opening => stem.contains(opening))
     and stem.split('/').all(part => part == "**" or not part.contains("**"))
 }
 

@@ -66,4 +66,24 @@ fn main() {
     pattern: "{golden}/suite_#/**/case_#.*.json",
     values: 141,
   })
+
+  // These numbers have no labels, so only their order tells the tests apart.
+  for (in_item, in_pattern) in [("/v/", "/*/"), ("/v/", "/**/"), ("_v_", "_*_"), ("v", "?")] {
+    for start in ["golden/", "**/"] {
+      try_matrix(Matrix {
+        item: "golden/{"#{in_item}".repeat(4)}out%.json",
+        pattern: "{start}{"#{in_pattern}".repeat(4)}out*.json",
+        values: 12,
+      })
+    }
+  }
+
+  // With fourteen switches, nearly every name has all of every pattern's plain text.
+  for (in_item, in_pattern) in [("/v/", "/*/"), ("v", "?")] {
+    try_matrix(Matrix {
+      item: "golden/{"#{in_item}".repeat(14)}out%.json",
+      pattern: "golden/{"#{in_pattern}".repeat(14)}out*.json",
+      values: 2,
+    })
+  }
 }

@@ -68,6 +68,31 @@ pub spec fn has_clue(entry: Entry, clue: [u8]) -> Bool {
   any at in 0..path.size { path[at..].starts_with(clue) }
 }
 
+// What one piece of a pattern stands for.
+pub type Step = literal(List<u8>) | any_char | any_chars | any_parts
+
+// Whether a step could stand for the text between two positions in a path.
+pub spec fn spans(step: Step, path: [u8], from: Int, to: Int) -> Bool {
+  0 <= from <= to <= path.size and match step {
+    :literal(clue) => clue.size > 0 and path[from..].starts_with(clue) and to == from + clue.size
+    :any_char => starts_in_part(path[from..])
+      and utf8_whole(path[from..], 0)
+      and to == from + utf8_width(path[from])
+    :any_chars => every at in from..to { path[at] != '/' }
+    :any_parts => to == from or path[to - 1] == '/'
+  }
+}
+
+// Whether the steps that are left could stand for the rest of the path.
+pub spec fn leads_to_end(steps: [Step], done: Int, path: [u8], from: Int) -> Bool {
+  decreases max(steps.size - done, 0)
+
+  if not (0 <= done < steps.size) { return from == path.size }
+  any to in 0..=path.size {
+    spans(steps[done], path, from, to) and leads_to_end(steps, done + 1, path, to)
+  }
+}
+
 type Kind = literal | any_char | any_chars | any_parts
 
 // A wildcard, or a run of plain text, and where it is in its pattern.
@@ -139,6 +164,31 @@ pub fn Matcher.clues(self) -> List<List<u8>> {
   }
 
   clues
+}
+
+// Every path that the pattern matches can be followed to its end by these steps.
+pub fn Matcher.steps(self) -> List<Step> {
+  claim every entry: Entry {
+    if matches(@pattern, entry) { leads_to_end(result, 0, Str(entry.name()) + "/", 0) }
+  } by {
+    if matches(@pattern, entry) {
+      steps_lead_to_end(self, result, 0, Str(entry.name()) + "/", 0)
+    }
+  }
+
+  var steps = List<Step>()
+  for done, piece in @pieces {
+    invariant steps.size == done and every at, step in steps { is_step(step, @pieces[at], @text) }
+
+    steps.push(match piece.kind {
+      :literal => :literal(copy @text[piece.from..piece.to])
+      :any_char => :any_char
+      :any_chars => :any_chars
+      :any_parts => :any_parts
+    })
+  }
+
+  steps
 }
 
 // This never backtracks, so no pattern can make it hang. It takes the pieces from the last to the

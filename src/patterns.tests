@@ -57,3 +57,14 @@ test "no pattern makes matching hang" {
   expect matching("{piece.repeat(repeats)}b", names) == ""
   expect matching("b/{piece.repeat(repeats)}", names) == ""
 }
+
+test "a pattern's steps are its wildcards and its runs of plain text" {
+  expect Matcher("a/**/**/*.?").steps() == [
+    :literal(copy "a/".bytes),
+    :any_parts,
+    :any_chars,
+    :literal(copy ".".bytes),
+    :any_char,
+    :literal(copy "/".bytes),
+  ]
+}

@@ -141,3 +141,67 @@ proof fn literal_is_clue(matcher: Matcher, number: Int) {
     }
   }
 }
+
+spec fn is_step(step: Step, piece: Piece, text: [u8]) -> Bool {
+  match step {
+    :literal(clue) => piece.kind == :literal
+      and piece.from <= piece.to <= text.size
+      and clue == text[piece.from..piece.to]
+    :any_char => piece.kind == :any_char
+    :any_chars => piece.kind == :any_chars
+    :any_parts => piece.kind == :any_parts
+  }
+}
+
+// Whether the step can end somewhere that leaves the rest of the pattern fitting.
+spec fn leads_on(step: Step, rest: [u8], path: [u8], from: Int) -> Bool {
+  any to in 0..=path.size { spans(step, path, from, to) and fits(rest, path[to..]) }
+}
+
+// Here the step began at `from`, and has stood for the text as far as `at`.
+proof fn step_leads_on(step: Step, piece: Piece, text: [u8], path: [u8], from: Int, at: Int) {
+  require is_piece(piece, text), is_step(step, piece, text), 0 <= from <= at <= path.size
+  require fits(text[piece.from..], path[at..])
+  require if step is :any_chars | :any_parts { spans(step, path, from, at) } else { from == at }
+  claim leads_on(step, text[piece.to..], path, from)
+  decreases path.size - at
+
+  match piece.kind {
+    :literal => {
+      literal_fits(text, piece.from, piece.to, path, at)
+      prove spans(step, path, from, at + piece.to - piece.from)
+    }
+    :any_char => {
+      prove starts_in_part(path[at..]) and utf8_whole(path[at..], 0)
+      prove spans(step, path, from, at + utf8_width(path[at]))
+      prove fits(text[piece.to..], path[at + utf8_width(path[at])..])
+    }
+    :any_chars => if not fits(text[piece.to..], path[at..]) {
+      step_leads_on(step, piece, text, path, from, at + 1)
+    }
+    :any_parts => {
+      double_stars_fit(text, piece.from, piece.to, path, at)
+      if not fits(text[piece.to..], path[at..]) and path[at..].find('/') is some(slash) {
+        step_leads_on(step, piece, text, path, from, at + slash + 1)
+      }
+    }
+  }
+}
+
+proof fn steps_lead_to_end(matcher: Matcher, steps: [Step], done: Int, path: [u8], from: Int) {
+  require steps.size == matcher.pieces.size, 0 <= done <= steps.size, 0 <= from <= path.size
+  require every at, step in steps { is_step(step, matcher.pieces[at], matcher.text) }
+  require fits(matcher.text[size_of(matcher.pieces, done)..], path[from..])
+  claim leads_to_end(steps, done, path, from)
+  decreases steps.size - done
+
+  if done < steps.size {
+    piece = matcher.pieces[done]
+    step_leads_on(steps[done], piece, matcher.text, path, from, from)
+    prove every to in 0..=path.size {
+      if fits(matcher.text[piece.to..], path[to..]) { leads_to_end(steps, done + 1, path, to) }
+    } by {
+      steps_lead_to_end(matcher, steps, done + 1, path, to)
+    }
+  }
+}

@@ -6,18 +6,31 @@ import ./patterns { has_clue }
 
 // Texts are known by their hashes, since a hash can be extended by a byte at no cost. If two texts
 // share one, there are just more entries to try.
-type Hash = u64
+pub type Hash = u64
 
-const empty_hash: Hash = 0xcbf2_9ce4_8422_2325
+pub const empty_hash: Hash = 0xcbf2_9ce4_8422_2325
 
 // This is FNV-1a.
 fn extended(hash: Hash, byte: u8) -> Hash { (hash ^ u64(byte)) *% 0x100_0000_01b3 }
 
 // The hash of a text's first few bytes.
-spec fn hash_of(text: [u8], size: Int) -> Hash {
+pub spec fn hash_of(text: [u8], size: Int) -> Hash {
   decreases max(size, 0)
 
   if 0 < size <= text.size { extended(hash_of(text, size - 1), text[size - 1]) } else { empty_hash }
+}
+
+pub fn hashed(text: [u8]) -> Hash {
+  claim result == hash_of(text, text.size)
+
+  var hash = empty_hash
+  for at, byte in text {
+    invariant hash == hash_of(text, at)
+
+    hash = extended(hash, byte)
+  }
+
+  hash
 }
 
 proof fn same_start_same_hash(text: [u8], start: [u8], size: Int) {
@@ -73,24 +86,25 @@ fn Clues.found_in(self, entry: Entry) -> Set<Hash> {
       }
     }
 
-    @find_at_start(path.bytes[from..], edit found)
+    for (hash, _) in @at_start(path.bytes[from..]) { found.add(hash) }
   }
 
   found
 }
 
-fn Clues.find_at_start(self, text: [u8], edit found: Set<Hash>) {
-  claim every hash in old found { found.has(hash) }
+// The hash and the size of each clue that the text starts with.
+pub fn Clues.at_start(self, text: [u8]) -> List<(Hash, Size)> {
+  claim every (_, size) in result { size <= text.size }
   claim every clue: List<u8> {
-    if @has(clue) and text.starts_with(clue) { found.has(hash_of(clue, clue.size)) }
+    if @has(clue) and text.starts_with(clue) { result.has((hash_of(clue, clue.size), clue.size)) }
   }
 
-  var hash = empty_hash
+  var found = List<(Hash, Size)>(), hash = empty_hash
   for at, byte in text {
     invariant hash == hash_of(text, at)
     invariant every clue: List<u8> {
       if @has(clue) and text.starts_with(clue) and clue.size <= at {
-        found.has(hash_of(clue, clue.size))
+        found.has((hash_of(clue, clue.size), clue.size))
       }
     }
 
@@ -101,9 +115,11 @@ fn Clues.find_at_start(self, text: [u8], edit found: Set<Hash>) {
       same_start_same_hash(text, clue, at + 1)
     }
 
-    if not @starts.has(hash) { return }
-    if @whole.has(hash) { found.add(hash) }
+    if not @starts.has(hash) { break }
+    if @whole.has(hash) { found.push((hash, at + 1)) }
   }
+
+  found
 }
 
 pub type Index { positions: Map<Hash, List<Size>> }
@@ -115,13 +131,19 @@ pub fn Index.new(clues: Clues, entries: [Entry]) -> Index {
     if clues.has(clue) { result.overlooks_none(clue, entries) }
   }
 
-  var index = Index { positions: Map() }
+  var index = Index.empty()
   for at, entry in entries { index.add(at, clues.found_in(entry)) }
 
   index
 }
 
-fn Index.add(edit self, at: Size, hashes: Set<Hash>) {
+pub fn Index.empty() -> Index {
+  claim result.is_within(0)
+
+  Index { positions: Map() }
+}
+
+pub fn Index.add(edit self, at: Size, hashes: Set<Hash>) {
   claim every hash: Hash {
     every position: Size {
       @lists(hash, position)
@@ -146,17 +168,16 @@ fn Index.add(edit self, at: Size, hashes: Set<Hash>) {
 pub fn Index.holders(self, clue: [u8]) -> [Size] {
   claim every at: Size { result.has(at) == @lists(hash_of(clue, clue.size), at) }
 
-  var hash = empty_hash
-  for at, byte in clue {
-    invariant hash == hash_of(clue, at)
+  @under(hashed(clue))
+}
 
-    hash = extended(hash, byte)
-  }
+pub fn Index.under(self, hash: Hash) -> [Size] {
+  claim every at: Size { result.has(at) == @lists(hash, at) }
 
   if @positions.get(hash) is some(found) { found } else { [] }
 }
 
-spec fn Index.lists(self, hash: Hash, at: Size) -> Bool {
+pub spec fn Index.lists(self, hash: Hash, at: Size) -> Bool {
   @positions.get(hash) is some(found) and found.has(at)
 }
 

@@ -323,9 +323,17 @@ A plan for 200,000 items and 20,000 tests, with 2 million observations, takes ab
 plan takes about 10 ms, and the whole program 22 MB (test/big_change.stet). Recording 2 million
 reads of scratch, and then saving and planning, takes about half a second (test/scratch.stet).
 
-If 20,000 tests each have a pattern of their own among 200,000 items, a plan takes about 0.2 s
-(test/searches.stet), as long as each pattern has a run of plain text that few names have, such as
-`conftest.py`. A pattern is tried once however many tests share it, on every name that has its
-rarest run. So one with little plain text, such as `**/*`, is tried on them all. Trying it takes at
-most its length times the name's. If every run is common, as in `os1/*/arch2/*/py3/*/case4/*.json`,
-a plan of that size can take minutes (REVIEWS.md).
+If 20,000 tests each have a pattern of their own among 200,000 items, a plan takes about 0.2 s when
+each pattern has a run of plain text that few names have, such as `conftest.py`
+(test/searches.stet). It takes one or two seconds when every run is common, as in
+`os1/*/arch2/*/py3/*/case4/*.json` (test/matrix.stet). A pattern is searched by once, however many
+tests share it, and no pattern makes matching backtrack.
+
+Two things can still make a plan slow:
+
+- **Many matches.** Each match of each different pattern is visited and held in memory.
+- **Many patterns whose beginnings fit the same names.** Patterns with no rare run are followed
+  together from the left, and a name takes time for each different beginning that it fits. That's
+  only large when many wildcards can slide over the same repeated text. With 16,384 patterns of 14
+  switches each, as in `0/**/1/**/1/**/…`, a plan among 160,000 items takes minutes. With `*` for
+  each `**`, it takes under three seconds.

@@ -4,6 +4,12 @@ import ./index { Clues, Index }
 import ./names { Entry }
 import ./patterns { Matcher, Pattern, has_clue, matches }
 import ./snapshot { Snapshot }
+import ./tree { Tree, lists_all_that_fit, tip_of }
+
+// A pattern is tried on each entry that has its rarest clue, if that's within its share of this
+// many tries for each entry. The others go in a tree, which costs about as much to take an entry
+// through.
+const tries_per_entry = 10
 
 pub type Matches = Map<Pattern, Set<Entry>>
 
@@ -52,12 +58,19 @@ fn find_matches(patterns: Set<Pattern>, entries: [Entry]) -> Matches {
   claim every pattern, found in result { are_matches(found, pattern, entries) }
 
   matchers = patterns.map(pattern => Matcher(pattern))
-  index = Index(clues_of(matchers), entries)
+  by_clue = Index(clues_of(matchers), entries)
+  most_tries = tries_per_entry * entries.size / max(matchers.size, 1)
+  by_tip = tree_of(matchers, by_clue, most_tries).index(entries)
+
   var all = Matches()
   for done, matcher in matchers {
     invariant every pattern: Pattern { all.has(pattern) == patterns.keys()[..done].has(pattern) }
+    invariant every pattern, found in all { are_matches(found, pattern, entries) }
 
-    all[matcher.pattern] = matches_of(matcher, entries, index)
+    all[matcher.pattern] = match rare_clue(matcher, by_clue, most_tries) {
+      some(clue) => matches_by_clue(matcher, clue, entries, by_clue)
+      none => matches_by_tip(matcher, entries, by_tip)
+    }
   }
 
   all
@@ -76,20 +89,57 @@ fn clues_of(matchers: [Matcher]) -> Clues {
   clues
 }
 
-// Only the entries that have the pattern's rarest clue are tried. "**" has no clue, and needs none.
-fn matches_of(matcher: Matcher, entries: [Entry], index: Index) -> Set<Entry> {
-  proved require index.is_within(entries.size)
-  proved require every clue in matcher.clues() { index.overlooks_none(clue, entries) }
-  claim are_matches(result, matcher.pattern, entries)
+// The pattern's rarest clue, if few enough entries have that to try them all.
+fn rare_clue(matcher: Matcher, index: Index, most_tries: Int) -> List<u8>? {
+  claim if result is some(clue) { matcher.clues().has(clue) }
 
   clues = matcher.clues()
-  rarest = clues.min_by(clue => index.holders(clue).size)
-    else return Set.of(entries.filter(entry => matcher.accepts(entry)))
+  rarest = try clues.min_by(clue => index.holders(clue).size)
+  if index.holders(rarest).size <= most_tries { rarest } else { none }
+}
 
-  candidates = index.holders(rarest)
-  prove every at, entry in entries {
-    if matches(matcher.pattern, entry) { has_clue(entry, rarest) and candidates.has(at) }
+// A tree of the patterns that have no rare clue.
+fn tree_of(matchers: [Matcher], index: Index, most_tries: Int) -> Tree {
+  claim every matcher in matchers {
+    rare_clue(matcher, index, most_tries) is not none or result.has(matcher.steps())
   }
+
+  var tree = Tree()
+  for matcher in matchers {
+    if rare_clue(matcher, index, most_tries) is none { tree.add(matcher.steps()) }
+  }
+
+  tree
+}
+
+fn matches_by_clue(matcher: Matcher, clue: [u8], entries: [Entry], index: Index) -> Set<Entry> {
+  proved require index.is_within(entries.size) and index.overlooks_none(clue, entries)
+  proved require any other in matcher.clues() { other == clue }
+  claim are_matches(result, matcher.pattern, entries)
+
+  candidates = index.holders(clue)
+  prove every at, entry in entries {
+    if matches(matcher.pattern, entry) { has_clue(entry, clue) and candidates.has(at) }
+  }
+
+  matches_among(candidates, matcher, entries)
+}
+
+fn matches_by_tip(matcher: Matcher, entries: [Entry], index: Index) -> Set<Entry> {
+  proved require index.is_within(entries.size)
+    and lists_all_that_fit(index, matcher.steps(), entries)
+  claim are_matches(result, matcher.pattern, entries)
+
+  matches_among(index.under(tip_of(matcher.steps())), matcher, entries)
+}
+
+fn matches_among(candidates: [Size], matcher: Matcher, entries: [Entry]) -> Set<Entry> {
+  proved require every at in candidates { at < entries.size }
+  proved require every at, entry in entries {
+    if matches(matcher.pattern, entry) { candidates.has(at) }
+  }
+
+  claim are_matches(result, matcher.pattern, entries)
 
   var found = Set<Entry>()
   for tried, at in candidates {

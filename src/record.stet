@@ -115,7 +115,7 @@ pub fn Record.made(edit self, name: Str) {
   }
 
   group = made.parent()
-  if group != top { @checked_group(Str(group), true) }
+  if group != top { @add_group_check(group, true) }
   if @has_made(made) { return }
   @scratch.add(made)
   @scratch_count += 1
@@ -399,6 +399,10 @@ pub fn Record.checked_group(edit self, name: Str, is_group: Bool) {
     return
   }
 
+  @add_group_check(group, is_group)
+}
+
+fn Record.add_group_check(edit self, group: Name, is_group: Bool) {
   if @has_made(group) {
     if is_group or @group_checks.has(group) { return }
   } else {

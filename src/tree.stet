@@ -242,6 +242,9 @@ fn Places.pass_char(edit self, branch: Hash, ends: [Bool], path: [u8]) {
   claim @includes(old self) and @follows(branch, ends, :any_char, path)
 
   for from in 0..path.size {
+    // This makes the proof quick and steady.
+    invariant @follows(branch, ends[..min(from, ends.size)], :any_char, path)
+
     if ends.get(from) == true
         and path[from] != '/'
         and path[from..].decode_char(0) is some((_, size)) {

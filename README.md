@@ -297,7 +297,8 @@ Records, names and snapshots:
   and members may be in another order.
 
 No call panics or loops forever, unless memory runs out. `stet add` still warns of a few guards and
-loops, since it doesn't look at the proofs that rule them out.
+loops, since it doesn't look at the proofs that rule them out. Nor does a `must not panic` line in
+your own code accept a call of `plan`, so write `must only panic explicitly` there.
 
 ## What's only tested
 
@@ -307,7 +308,8 @@ loops, since it doesn't look at the proofs that rule them out.
 - That an incomplete record gives the right cause for each bad input or pair of views, and leaves
   none out.
 - That no reason is given twice, such as "is gone" for an item that was both read and checked.
-- How long recording and planning take, whatever the patterns.
+- How long recording and planning take.
+- That a program which imports the package can be released (slow/callers.sh, which is run by hand).
 - The exact JSON that's saved, and that it's refused if it's cut short, has lost a field, repeats an
   item or misspells a name. There's no checksum, so other damage can go unnoticed.
 - That runs from before checks, searches by pattern or scratch still read.

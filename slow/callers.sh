@@ -115,4 +115,11 @@ own_claim='fn twice(count: Size) -> Int {
 }'
 
 printf '%s\n\n%s\n' "$every_call" "$own_claim" | try with_a_claim "$every_call_prints"
-printf 'must not panic\n\n%s\n' "$every_call" | try without_panics "$every_call_prints"
+printf 'must only panic explicitly\n\n%s\n' "$every_call" | try with_a_must "$every_call_prints"
+
+# `must not panic` can't cover a call of `plan` (README.md), so this keeps all that comes before it.
+{
+  printf 'must not panic\n\n'
+  echo "$every_call" | sed '/plan = /,$d'
+  printf '  Console.print("{runs.size} {now.items.size}")\n}\n'
+} | try without_panics "2 2"

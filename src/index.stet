@@ -24,11 +24,7 @@ pub fn hashed(text: [u8]) -> Hash {
   claim result == hash_of(text, text.size)
 
   var hash = empty_hash
-  for at, byte in text {
-    invariant hash == hash_of(text, at)
-
-    hash = extended(hash, byte)
-  }
+  for byte in text { hash = extended(hash, byte) }
 
   hash
 }
@@ -101,6 +97,7 @@ pub fn Clues.at_start(self, text: [u8]) -> List<(Hash, Size)> {
 
   var found = List<(Hash, Size)>(), hash = empty_hash
   for at, byte in text {
+    // Each clue that the bytes so far spell has been found.
     invariant hash == hash_of(text, at)
     invariant every clue: List<u8> {
       if @has(clue) and text.starts_with(clue) and clue.size <= at {
@@ -112,7 +109,7 @@ pub fn Clues.at_start(self, text: [u8]) -> List<(Hash, Size)> {
     prove every clue: List<u8> {
       if text.starts_with(clue) and at < clue.size { hash == hash_of(clue, at + 1) }
     } by {
-      same_start_same_hash(text, clue, at + 1)
+      same_start_same_hash(text, clue, at + 1)  // So the scan can't give up partway through a clue.
     }
 
     if not @starts.has(hash) { break }

@@ -177,9 +177,7 @@ pub fn Matcher.steps(self) -> List<Step> {
   }
 
   var steps = List<Step>()
-  for done, piece in @pieces {
-    invariant steps.size == done and every at, step in steps { is_step(step, @pieces[at], @text) }
-
+  for piece in @pieces {
     steps.push(match piece.kind {
       :literal => :literal(copy @text[piece.from..piece.to])
       :any_char => :any_char

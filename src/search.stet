@@ -64,7 +64,10 @@ fn find_matches(patterns: Set<Pattern>, entries: [Entry]) -> Matches {
 
   var all = Matches()
   for done, matcher in matchers {
+    // The prover can do without this here, but not always in a program that imports the package.
     invariant every pattern: Pattern { all.has(pattern) == patterns.keys()[..done].has(pattern) }
+
+    // Either way of searching gives just the pattern's matches.
     invariant every pattern, found in all { are_matches(found, pattern, entries) }
 
     all[matcher.pattern] = match rare_clue(matcher, by_clue, most_tries) {
@@ -118,6 +121,8 @@ fn matches_by_clue(matcher: Matcher, clue: [u8], entries: [Entry], index: Index)
   claim are_matches(result, matcher.pattern, entries)
 
   candidates = index.holders(clue)
+
+  // Whatever matches has the clue, so it's among these.
   prove every at, entry in entries {
     if matches(matcher.pattern, entry) { has_clue(entry, clue) and candidates.has(at) }
   }

@@ -262,6 +262,7 @@ fn Places.pass_chars(edit self, branch: Hash, ends: [Bool], path: [u8]) {
       if ends.get(from) == true and spans(:any_chars, path, from, to - 1) { is_reached }
     }
 
+    // Each earlier position that the star could reach has been added.
     invariant @follows_before(to, branch, ends, :any_chars, path)
 
     is_reached = ends.get(to) == true or (is_reached and path.get(to - 1) != '/')
@@ -275,6 +276,8 @@ fn Places.pass_parts(edit self, branch: Hash, ends: [Bool], path: [u8]) {
   var has_begun = false
   for to in 0..path.size + 1 {
     invariant has_begun or every from in 0..to { ends.get(from) != true }
+
+    // Each earlier position that the double star could reach has been added.
     invariant @follows_before(to, branch, ends, :any_parts, path)
 
     if ends.get(to) == true or (has_begun and path.get(to - 1) == '/') {
@@ -312,11 +315,7 @@ pub fn tip_of(steps: [Step]) -> Hash {
   claim result == branch_of(steps, steps.size)
 
   var branch = empty_hash
-  for done, step in steps {
-    invariant branch == branch_of(steps, done)
-
-    branch = child(branch, label_of(step))
-  }
+  for step in steps { branch = child(branch, label_of(step)) }
 
   branch
 }

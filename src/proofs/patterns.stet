@@ -167,15 +167,8 @@ proof fn step_leads_on(step: Step, piece: Piece, text: [u8], path: [u8], from: I
   decreases path.size - at
 
   match piece.kind {
-    :literal => {
-      literal_fits(text, piece.from, piece.to, path, at)
-      prove spans(step, path, from, at + piece.to - piece.from)
-    }
-    :any_char => {
-      prove starts_in_part(path[at..]) and utf8_whole(path[at..], 0)
-      prove spans(step, path, from, at + utf8_width(path[at]))
-      prove fits(text[piece.to..], path[at + utf8_width(path[at])..])
-    }
+    :literal => literal_fits(text, piece.from, piece.to, path, at)
+    :any_char => {}
     :any_chars => if not fits(text[piece.to..], path[at..]) {
       step_leads_on(step, piece, text, path, from, at + 1)
     }

@@ -150,10 +150,10 @@ not the groups along the way exist. A pattern is spelled like a name, so `./a//*
 
 `found` has to be all that match by these rules. If your glob leaves out hidden files or folders,
 add them, or the test will always be rerun. A record is incomplete if a pattern is a bad name for an
-item, holds `[`, `{` or `\`, or has `**` within a longer part. So it is if a `(` comes straight
-after `@`, `+`, `!`, `?` or `*`, since extended globs aren't understood, and a save that holds such a
-pattern is refused. Other round brackets are plain text. For `*.{c,h}` or `*.@(c|h)`, record two
-searches.
+item, holds `[`, `{` or `\`, or has `**` within a longer part. Extended globs aren't understood, so
+the same goes for a `(` that comes straight after `@`, `+`, `!`, `?` or `*`, and an older save with
+a search by such a pattern is refused. Other round brackets are plain text. For `*.{c,h}` or
+`*.@(c|h)`, record two searches.
 
 A test gets a reason for each name that now matches or no longer does, up to five for each pattern.
 For six or more it gets one `:matches_changed(pattern, added, removed)` instead, which prints as
@@ -323,7 +323,7 @@ are run again whenever they're skipped, to check that they would see just what t
 A plan for 200,000 items and 20,000 tests, with 2 million observations, takes about a second
 (test/large.stet). If 20,000 tests each listed a group of one item, and 10,000 are added to it, the
 plan takes about 10 ms, and the whole program 22 MB (test/big_change.stet). Recording 2 million
-reads of scratch, and then saving and planning, takes about half a second (test/scratch.stet).
+reads of scratch, and then saving and planning, takes under a second (test/scratch.stet).
 
 If 20,000 tests each have a pattern of their own among 200,000 items, a plan takes about 0.2 s when
 each pattern has a run of plain text that few names have, such as `conftest.py`
@@ -337,5 +337,5 @@ Two things can still make a plan slow:
 - **Many patterns whose beginnings fit the same names.** Patterns with no rare run are followed
   together from the left, and a name takes time for each different beginning that it fits. That's
   only large when many wildcards can slide over the same repeated text. With 16,384 patterns of 14
-  switches each, as in `0/**/1/**/1/**/…`, a plan among 160,000 items takes minutes. With `*` for
-  each `**`, it takes under three seconds.
+  switches each, as in `0/**/1/**/1/**/…`, a plan among 160,000 items takes over a minute. With
+  `*` for each `**`, it takes under three seconds.

@@ -1,13 +1,4 @@
-import ./src/helpers { passed, snapshot_of }
-import ./src/search
-
-fn reasons_for(run: Run, now: Snapshot) -> List<Reason> {
-  reasons_to_rerun(run, now, search.search(Set.of(run.record.searches.keys()), now))
-}
-
-fn why(run: Run, now: Str) -> List<Text> {
-  reasons_for(run, snapshot_of(now)).map(reason => "{reason}")
-}
+import ./tests/helpers { numbered_items, passed, reasons_for, why }
 
 test "a verdict stands until an item that was read changes" {
   run = passed(record => record.read("a", "1"))
@@ -42,11 +33,6 @@ test "a listing notices an item that turns into a group" {
   expect why(run, "x/y=1") == ["x/ was added to .", "x was removed from ."]
 }
 
-// Words for `snapshot_of`, such as "g/n1=1 g/n2=1".
-fn numbered_items(group: Str, count: Size) -> Text {
-  List.filled_by(count, at => "{group}/n{at + 1}=1").join(" ")
-}
-
 test "five new members get a reason each, and six are summed up" {
   run = passed(record => record.listed("gen", ["a"]))
   expect why(run, "gen/a=1 {numbered_items("gen", 5)}") == [
@@ -69,7 +55,7 @@ test "added and removed members count together, and those that stayed don't" {
     record.listed("g", gone + List.filled_by(kept, at => "n{at + 1}"))
   })
 
-  found = reasons_for(run, snapshot_of("g/ {numbered_items("g", kept + added)}"))
+  found = reasons_for(run, "g/ {numbered_items("g", kept + added)}")
   if added + removed >= 6 {
     expect found == [:group_changed("g", added, removed)]
   } else {
@@ -286,7 +272,7 @@ test "added and removed matches count together, and those that stayed don't" {
     record.searched_by_pattern("g/*", gone + List.filled_by(kept, at => "g/n{at + 1}"))
   })
 
-  found = reasons_for(run, snapshot_of(numbered_items("g", kept + added)))
+  found = reasons_for(run, numbered_items("g", kept + added))
   if added + removed >= 6 {
     expect found == [:matches_changed("g/*", added, removed)]
   } else {

@@ -1,5 +1,6 @@
-import json
-import ./src/helpers { passed, snapshot_of }
+import ./tests/helpers {
+  outcome, passed, plan_of, reasons_in, script, searcher_by, snapshot_of, unwatched_in,
+}
 
 fn reader_of(item: Str, fingerprint: Str) -> Run {
   passed(record => record.read(item, fingerprint))
@@ -32,12 +33,6 @@ test "a failed test still watches what it observed" {
   expect result.unwatched.keys() == ["b"]
 }
 
-fn why(result: Plan, name: Str) -> List<Text> { result.reruns[name].map(reason => "{reason}") }
-
-fn report(result: Plan) -> List<Text> {
-  result.unwatched.map((item, change) => "{item} {change.name}")
-}
-
 test "what a new group holds is reported, though a test listed its parent" {
   run = passed(record => {
     record.read("t.py", "1")
@@ -47,8 +42,8 @@ test "what a new group holds is reported, though a test listed its parent" {
   runs: Map<Text, Run> = Map.of_pairs([("t", run)])
   now = snapshot_of("t.py=1 notes.txt=1 deploy/prod.sh=1 deploy/keys/rotate.sh=1")
   result = plan(["t"], runs, snapshot_of("t.py=1"), now)
-  expect why(result, "t") == ["notes.txt was added to .", "deploy/ was added to ."]
-  expect report(result) == ["deploy/prod.sh created", "deploy/keys/rotate.sh created"]
+  expect reasons_in(result, "t") == ["notes.txt was added to .", "deploy/ was added to ."]
+  expect unwatched_in(result) == ["deploy/prod.sh created", "deploy/keys/rotate.sh created"]
 }
 
 test "what a removed group held is reported, unless a test listed it as a direct member" {
@@ -60,8 +55,8 @@ test "what a removed group held is reported, unless a test listed it as a direct
   runs: Map<Text, Run> = Map.of_pairs([("t", run)])
   before = snapshot_of("t.py=1 deploy/prod.sh=1 deploy/keys/rotate.sh=1")
   result = plan(["t"], runs, before, snapshot_of("t.py=1"))
-  expect why(result, "t") == ["deploy/ was removed from .", "the group deploy is gone"]
-  expect report(result) == ["deploy/keys/rotate.sh removed"]
+  expect reasons_in(result, "t") == ["deploy/ was removed from .", "the group deploy is gone"]
+  expect unwatched_in(result) == ["deploy/keys/rotate.sh removed"]
 }
 
 test "a miss watches only that very name, though anything inside it selects the test" {
@@ -72,9 +67,9 @@ test "a miss watches only that very name, though anything inside it selects the 
 
   now = snapshot_of("local/app.toml=1 local/extra.toml=1")
   result = plan(["group", "item"], runs, Snapshot(), now)
-  expect why(result, "group") == ["local now exists"]
-  expect why(result, "item") == ["local/app.toml now exists"]
-  expect report(result) == ["local/extra.toml created"]
+  expect reasons_in(result, "group") == ["local now exists"]
+  expect reasons_in(result, "item") == ["local/app.toml now exists"]
+  expect unwatched_in(result) == ["local/extra.toml created"]
 }
 
 test "two tests can't share a name" {
@@ -82,23 +77,12 @@ test "two tests can't share a name" {
   expect "{DuplicateTest { name: "a" }}" == `two tests are named "a"`
 }
 
-// Plans one test, and says why it's rerun and what's reported. There are no reasons if it's
-// skipped.
-fn outcome(run: Run, before: Str, now: Str) -> (List<Text>, List<Text>) {
-  runs: Map<Text, Run> = Map.of_pairs([("t", run)])
-  result = plan(["t"], runs, snapshot_of(before), snapshot_of(now))
-  (if result.skipped == ["t"] { [] } else { why(result, "t") }, report(result))
-}
-
-// Has the test that calls this run twice, once with a run that was saved and read back.
-fn fresh_or_saved(run: Run) -> Run { each(run, json.decode<Run>(json.encode(run))) }
-
 test "checks stand while their answers do, and watch only an item's coming and going" {
-  run = fresh_or_saved(passed(record => {
+  run = passed(record => {
     record.checked_item("data/big.bin", true)
     record.checked_group("data", true)
     record.checked_item("foo", false)
-  }))
+  })
 
   before = "data/big.bin=1 foo/x=1"
   expect outcome(run, before, before) == ([], [])
@@ -106,10 +90,6 @@ test "checks stand while their answers do, and watch only an item's coming and g
     == ([], ["data/big.bin edited", "data/new created"])
   expect outcome(run, before, "foo/x=1") == (["data/big.bin is gone", "the group data is gone"], [])
   expect outcome(run, before, "data/big.bin=1 foo=1") == (["foo is now an item"], ["foo/x removed"])
-}
-
-fn searcher_by(pattern: Str, found: [Text]) -> Run {
-  fresh_or_saved(passed(record => record.searched_by_pattern(pattern, found)))
 }
 
 test "a search for fixtures notices only those that match" {
@@ -170,19 +150,18 @@ test "a bad search, or two views of one thing, is always rerun" {
     }
   })
 
-  result = outcome(fresh_or_saved(run), "t.py=1", "t.py=1")
-  expect result == outcome(run, "t.py=1", "t.py=1")
+  result = outcome(run, "t.py=1", "t.py=1")
   expect result.0.count(reason => reason.starts_with("its record is incomplete: ")) == 1
 }
 
 test "checks that agree with a read and a miss are skipped" {
-  run = fresh_or_saved(passed(record => {
+  run = passed(record => {
     record.read("x", "1")
     record.missed("y")
     record.checked_item("x", true)
     record.checked_group("x", false)
     record.checked_item("y", false)
-  }))
+  })
 
   expect outcome(run, "x=1", "x=1") == ([], [])
 }
@@ -199,14 +178,6 @@ test "patterns that would make a backtracking matcher hang are planned at once" 
 }
 
 const project = "t.py=1 workshop/x=1"
-
-// A test that passed, and first read its own code.
-fn script(observe: fn(edit Record)) -> Run {
-  fresh_or_saved(passed(record => {
-    record.read("t.py", "1")
-    observe(edit record)
-  }))
-}
 
 test "a leftover doesn't select the test that made it, and is reported" {
   run = script(record => {
@@ -239,15 +210,15 @@ test "scratch belongs to one test" {
 
   reader = script(record => record.read("gen.txt", "1"))
   runs: Map<Text, Run> = Map.of_pairs([("maker", maker), ("reader", reader)])
-  result = plan(["maker", "reader"], runs, snapshot_of(project), snapshot_of(project))
-  expect result.skipped == ["maker"] and why(result, "reader") == ["gen.txt is gone"]
+  result = plan_of(runs, project, project)
+  expect result.skipped == ["maker"] and reasons_in(result, "reader") == ["gen.txt is gone"]
 }
 
 test "a record with nothing but scratch is empty" {
-  run = fresh_or_saved(passed(record => {
+  run = passed(record => {
     record.made("s")
     record.read("s", "1")
-  }))
+  })
 
   expect outcome(run, project, project) == (["its record is empty"], [])
 }
@@ -407,7 +378,7 @@ test "making a name in a group that wasn't there is two views of that group" {
 }
 
 test "a record that only made a name in a group isn't empty" {
-  run = fresh_or_saved(passed(record => record.made("out/a/x")))
+  run = passed(record => record.made("out/a/x"))
   expect outcome(run, "out/a/", "out/a/") == ([], [])
   expect outcome(run, "out/a/", each("out/", "")) == (["the group out/a is gone"], [])
 }

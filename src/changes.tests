@@ -1,4 +1,4 @@
-import ./helpers { passed, snapshot_of }
+import ../tests/helpers { passed, snapshot_of }
 
 fn unwatched(before: Str, now: Str, observe: fn(edit Record)) -> List<Text> {
   var watched = Watched()

@@ -1,7 +1,8 @@
 // Compares searches by pattern with a slow, plain matcher, which uses none of the package's code.
 
 import json
-import rerun { Record, Run, Snapshot }
+import rerun { Run, Snapshot }
+import ./helpers { searcher_by }
 
 // Whether a pattern matches a path. Both are in their one spelling, and a group's ends with a
 // slash.
@@ -84,12 +85,6 @@ fn expect_same_matches(patterns: [Text], items: [Text]) {
 
   unwatched = plan.unwatched.map((item, _) => Text(item))
   expect Set.of(unwatched) == Set.of(items).difference(matched)
-}
-
-fn searcher_by(pattern: Str, found: [Text]) -> Run {
-  var record = Record()
-  record.searched_by_pattern(pattern, found)
-  Run { verdict: :passed, record }
 }
 
 test "every short part of a pattern matches what it should" {

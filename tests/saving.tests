@@ -1,6 +1,6 @@
 import json
 import rerun { Record, Run, Snapshot, Verdict }
-import ../src/helpers { passed, snapshot_of }
+import ./helpers { passed, snapshot_of }
 
 const saved_run = `{"verdict":"passed","record":{"reads":{"b":"1"},"listings":{"g":["x","y/"]},"misses":{"a":["b"]},"gaps":[{"reported":"no trace"}],"item_checks":{"i":true},"group_checks":{"j":false},"searches":{"p/*":[{"item":"p/x"},{"group":"p/y"}]},"question_count":3}}`
 

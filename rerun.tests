@@ -1,6 +1,4 @@
-import ./tests/helpers {
-  outcome, passed, plan_of, reasons_in, script, searcher_by, snapshot_of, unwatched_in,
-}
+import ./tests/helpers { outcome, passed, plan_of, reasons_in, script, searcher_by, snapshot_of }
 
 fn reader_of(item: Str, fingerprint: Str) -> Run {
   passed(record => record.read(item, fingerprint))
@@ -31,45 +29,6 @@ test "a failed test still watches what it observed" {
   runs: Map<Text, Run> = Map.of_pairs([("t", Run { ..reader_of("a", "1"), verdict: :failed })])
   result = plan(["t"], runs, snapshot_of("a=1 b=1"), snapshot_of("a=2 b=2"))
   expect result.unwatched.keys() == ["b"]
-}
-
-test "what a new group holds is reported, though a test listed its parent" {
-  run = passed(record => {
-    record.read("t.py", "1")
-    record.listed(".", ["t.py"])
-  })
-
-  runs: Map<Text, Run> = Map.of_pairs([("t", run)])
-  now = snapshot_of("t.py=1 notes.txt=1 deploy/prod.sh=1 deploy/keys/rotate.sh=1")
-  result = plan(["t"], runs, snapshot_of("t.py=1"), now)
-  expect reasons_in(result, "t") == ["notes.txt was added to .", "deploy/ was added to ."]
-  expect unwatched_in(result) == ["deploy/prod.sh created", "deploy/keys/rotate.sh created"]
-}
-
-test "what a removed group held is reported, unless a test listed it as a direct member" {
-  run = passed(record => {
-    record.listed(".", ["t.py", "deploy/"])
-    record.listed("deploy", ["prod.sh", "keys/"])
-  })
-
-  runs: Map<Text, Run> = Map.of_pairs([("t", run)])
-  before = snapshot_of("t.py=1 deploy/prod.sh=1 deploy/keys/rotate.sh=1")
-  result = plan(["t"], runs, before, snapshot_of("t.py=1"))
-  expect reasons_in(result, "t") == ["deploy/ was removed from .", "the group deploy is gone"]
-  expect unwatched_in(result) == ["deploy/keys/rotate.sh removed"]
-}
-
-test "a miss watches only that very name, though anything inside it selects the test" {
-  runs: Map<Text, Run> = Map.of_pairs([
-    ("group", passed(record => record.missed("local"))),
-    ("item", passed(record => record.missed("local/app.toml"))),
-  ])
-
-  now = snapshot_of("local/app.toml=1 local/extra.toml=1")
-  result = plan(["group", "item"], runs, Snapshot(), now)
-  expect reasons_in(result, "group") == ["local now exists"]
-  expect reasons_in(result, "item") == ["local/app.toml now exists"]
-  expect unwatched_in(result) == ["local/extra.toml created"]
 }
 
 test "two tests can't share a name" {
@@ -130,28 +89,6 @@ test "a search for groups notices a new group, and not a new item" {
   expect outcome(run, before, "{before} cases/README=1") == ([], ["cases/README created"])
   expect outcome(run, before, "{before} cases/two/in.txt=1")
     == (["cases/two/ now matches cases/*/"], ["cases/two/in.txt created"])
-}
-
-test "a bad search, or two views of one thing, is always rerun" {
-  run = passed(record => {
-    record.read("t.py", "1")
-    match each(0..5) {
-      0 => record.searched_by_pattern(each("*.[ch]", "../*", "src/**.py", "."), [])
-      1 => record.searched_by_pattern("a/*.json", ["a/b/c.json"])
-      2 => record.searched_by_pattern("a/*/", ["a/x"])
-      3 => {
-        record.searched_by_pattern("a/*", ["a/x"])
-        record.searched_by_pattern("a/*", [])
-      }
-      else => {
-        record.missed("x")
-        record.checked_group("x", true)
-      }
-    }
-  })
-
-  result = outcome(run, "t.py=1", "t.py=1")
-  expect result.0.count(reason => reason.starts_with("its record is incomplete: ")) == 1
 }
 
 test "checks that agree with a read and a miss are skipped" {

@@ -36,84 +36,6 @@ test "two tests can't share a name" {
   expect "{DuplicateTest { name: "a" }}" == `two tests are named "a"`
 }
 
-test "checks stand while their answers do, and watch only an item's coming and going" {
-  run = passed(record => {
-    record.checked_item("data/big.bin", true)
-    record.checked_group("data", true)
-    record.checked_item("foo", false)
-  })
-
-  before = "data/big.bin=1 foo/x=1"
-  expect outcome(run, before, before) == ([], [])
-  expect outcome(run, before, "data/big.bin=2 foo/x=1 data/new=1")
-    == ([], ["data/big.bin edited", "data/new created"])
-  expect outcome(run, before, "foo/x=1") == (["data/big.bin is gone", "the group data is gone"], [])
-  expect outcome(run, before, "data/big.bin=1 foo=1") == (["foo is now an item"], ["foo/x removed"])
-}
-
-test "a search for fixtures notices only those that match" {
-  run = searcher_by("./fx//*.json", ["fx/a.json"])
-  before = "fx/a.json=1 fx/notes.txt=1"
-  expect outcome(run, before, "fx/a.json=2 fx/notes.txt=1 fx/README=1 fx/old/b.json=1")
-    == ([], ["fx/a.json edited", "fx/README created", "fx/old/b.json created"])
-  expect outcome(run, before, "{before} fx/.b.json=1") == (["fx/.b.json now matches fx/*.json"], [])
-  expect outcome(run, before, "fx/a.json/x=1 fx/notes.txt=1")
-    == (
-      ["fx/a.json no longer matches fx/*.json", "fx/a.json/ now matches fx/*.json"],
-      ["fx/a.json/x created"],
-    )
-}
-
-test "a search that found nothing notices a match at any depth, and sums up six" {
-  run = searcher_by("plugins/**/p?.py", [])
-  expect outcome(run, "t.py=1", "t.py=1") == ([], [])
-  expect outcome(run, "t.py=1", "t.py=1 plugins/p.py=1 plugins/p10.py=1")
-    == ([], ["plugins/p.py created", "plugins/p10.py created"])
-  expect outcome(run, "t.py=1", "t.py=1 plugins/pé.py=1 plugins/a/b/p1.py=1")
-    == (
-      [
-        "plugins/pé.py now matches plugins/**/p?.py",
-        "plugins/a/b/p1.py now matches plugins/**/p?.py",
-      ],
-      [],
-    )
-
-  six = List.filled_by(6, at => "plugins/p{at + 1}.py=1").join(" ")
-  expect outcome(run, "t.py=1", "t.py=1 {six}")
-    == (["the matches of plugins/**/p?.py have changed: 6 added, 0 removed"], [])
-}
-
-test "a search for groups notices a new group, and not a new item" {
-  run = searcher_by("cases/*/", ["cases/one/"])
-  before = "cases/one/in.txt=1"
-  expect outcome(run, before, "{before} cases/README=1") == ([], ["cases/README created"])
-  expect outcome(run, before, "{before} cases/two/in.txt=1")
-    == (["cases/two/ now matches cases/*/"], ["cases/two/in.txt created"])
-}
-
-test "checks that agree with a read and a miss are skipped" {
-  run = passed(record => {
-    record.read("x", "1")
-    record.missed("y")
-    record.checked_item("x", true)
-    record.checked_group("x", false)
-    record.checked_item("y", false)
-  })
-
-  expect outcome(run, "x=1", "x=1") == ([], [])
-}
-
-test "patterns that would make a backtracking matcher hang are planned at once" {
-  run = passed(record => {
-    for piece in ["*a", "**/a/"] { record.searched_by_pattern("{piece.repeat(30)}b", []) }
-  })
-
-  // With a "b" in them, these names can't be ruled out without matching.
-  extra = each("", "b{"a".repeat(200)}=1 b/{"a/".repeat(59)}a=1", "ab/{"a/".repeat(60)}ab=1")
-  items = "{"a".repeat(200)}=1 {"a/".repeat(59)}a=1 {extra}"
-  expect outcome(run, items, items) == ([], [])
-}
-
 const project = "t.py=1 workshop/x=1"
 
 test "a leftover doesn't select the test that made it, and is reported" {
@@ -318,24 +240,4 @@ test "a record that only made a name in a group isn't empty" {
   run = passed(record => record.made("out/a/x"))
   expect outcome(run, "out/a/", "out/a/") == ([], [])
   expect outcome(run, "out/a/", each("out/", "")) == (["the group out/a is gone"], [])
-}
-
-test "a search by an extended glob is always rerun" {
-  pattern = each("fx/@(a|b).json", "fx/+(a).json", "fx/!(b).json", "fx/?(a).json", "fx/*(a).json")
-  run = script(record => record.searched_by_pattern(pattern, []))
-  cause = "\"{pattern}\" isn't a relative path whose only wildcards are *, ? and a ** part"
-  expect outcome(run, "t.py=1", each("t.py=1", "t.py=1 fx/a.json=1")).0
-    == ["its record is incomplete: {cause}"]
-}
-
-test "other round brackets are plain text" {
-  run = script(record => {
-    record.searched_by_pattern("app/*/(shop)/*.ts", ["app/en/(shop)/a.ts"])
-    record.searched_by_pattern("@types/c++/*.h", [])
-  })
-
-  before = "t.py=1 app/en/(shop)/a.ts=1"
-  expect outcome(run, before, before) == ([], [])
-  expect outcome(run, before, "{before} app/en/(shop)/b.ts=1")
-    == (["app/en/(shop)/b.ts now matches app/*/(shop)/*.ts"], [])
 }

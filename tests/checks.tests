@@ -1,6 +1,6 @@
 // What a plan says of a test that asked whether a name is an item, or whether it's a group.
 
-import ./helpers { outcome, passed, why }
+import ./helpers { outcome, passed, script, why }
 
 test "a yes to a check stands while the item or the group is there, whatever it holds" {
   run = passed(record => {
@@ -64,4 +64,9 @@ test "checks that agree with a record's other views leave it complete" {
 
   expect outcome(run, "x=1", "x=1") == ([], [])
   expect why(run, "x=1 y=1") == ["y now exists", "y is now an item"]
+}
+
+test "a check of the empty name is a check of the top group" {
+  expect why(script(record => record.checked_group("", true)), "t.py=1").is_empty()
+  expect why(script(record => record.checked_group("", false)), "t.py=1") == [". is now a group"]
 }

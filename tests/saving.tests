@@ -1,6 +1,6 @@
 import json
 import rerun { Record, Run, Snapshot, Verdict }
-import ./helpers { passed, snapshot_of }
+import ./helpers { passed, script, snapshot_of, why }
 
 const saved_run = `{"verdict":"passed","record":{"reads":{"b":"1"},"listings":{"g":["x","y/"]},"misses":{"a":["b"]},"gaps":[{"reported":"no trace"}],"item_checks":{"i":true},"group_checks":{"j":false},"searches":{"p/*":[{"item":"p/x"},{"group":"p/y"}]},"question_count":3}}`
 
@@ -34,6 +34,23 @@ test "so is its scratch, without what it made inside that" {
 test "saved scratch is refused if it has lost a field, or misspells a name" {
   (good, bad) = each((`"scratch"`, `"other"`), ("scratch_count", "other"), ("work", "work/"))
   expect json.try_decode<Run>(run_with_scratch.replace(good, bad)) is none
+}
+
+test "the yes from making a name is saved and counted as a check" {
+  saved = `{"verdict":"passed","record":{"reads":{"t.py":"1"},"listings":{},"misses":{},"gaps":[],"group_checks":{"out":true},"question_count":1,"scratch":["out/log.txt"],"scratch_count":1}}`
+  run = script(record => record.made("out/log.txt"))
+  expect json.encode(run) == saved and json.decode<Run>(saved) == run
+  expect json.try_decode<Run>(saved.replace(`"question_count":1`, `"question_count":2`)) is none
+}
+
+test "extra fields in a saved run are ignored, and aren't saved again" {
+  run = json.decode<Run>(
+    `{"verdict":"passed","seconds":3,"record":{"reads":{"t.py":"1"},"listings":{},"misses":{},"gaps":[],"note":"x"}}`
+  )
+
+  expect why(run, "t.py=1").is_empty() and why(run, "t.py=2") == ["t.py has changed"]
+  expect json.encode(run)
+    == `{"verdict":"passed","record":{"reads":{"t.py":"1"},"listings":{},"misses":{},"gaps":[]}}`
 }
 
 test "every verdict and gap is saved in a stable form" {

@@ -208,3 +208,47 @@ test "a record that only made a name in a group isn't empty" {
   expect outcome(run, "out/a/", "out/a/") == ([], [])
   expect outcome(run, "out/a/", each("out/", "")) == (["the group out/a is gone"], [])
 }
+
+test "scratch swallows a name that isn't a file, unless no folder would hold that name" {
+  (name, expected) = each<(Text, (List<Text>, List<Text>))>(
+    ("env/LANG", ([], ["env/LANG edited"])),
+    ("$env/LANG", (["$env/LANG has changed"], [])),
+  )
+
+  run = script(record => {
+    record.made("env")
+    record.read(name, "1")
+  })
+
+  expect outcome(run, "t.py=1 {name}=1", "t.py=1 {name}=2") == expected
+}
+
+test "an item that's linked into scratch is watched by a read of where it came from" {
+  run = script(record => {
+    record.read("data/in.txt", "1")
+    for name in ["work", "work/in"] { record.made(name) }
+    record.read("work/in", "1")
+  })
+
+  before = "t.py=1 data/in.txt=1"
+  expect outcome(run, before, before) == ([], [])
+  expect outcome(run, before, "t.py=1 data/in.txt=2") == (["data/in.txt has changed"], [])
+}
+
+test "the yes from making a name in a group outlasts a no, only if that group is made too" {
+  remade = script(record => {
+    for name in ["out/x", "out"] { record.made(name) }
+    record.checked_group("out", false)
+  })
+
+  lost = script(record => {
+    record.made("out/x")
+    record.checked_group("out", false)
+  })
+
+  before = "t.py=1 out/"
+  expect outcome(remade, before, before) == ([], [])
+  expect outcome(remade, before, "t.py=1") == (["the group out is gone"], [])
+  expect outcome(lost, before, "t.py=1")
+    == (["its record is incomplete: out changed while the test ran"], [])
+}

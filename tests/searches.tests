@@ -112,3 +112,11 @@ test "patterns that would make a backtracking matcher hang are planned at once" 
   items = "{"a".repeat(200)}=1 {"a/".repeat(59)}a=1 {extra}"
   expect outcome(run, items, items) == ([], [])
 }
+
+test "a question mark can stand for a square bracket in a name" {
+  run = script(record => record.searched_by_pattern("app/?id?/*.ts", ["app/[id]/a.ts"]))
+  before = "t.py=1 app/[id]/a.ts=1"
+  expect outcome(run, before, before) == ([], [])
+  expect outcome(run, before, "{before} app/[id]/b.ts=1")
+    == (["app/[id]/b.ts now matches app/?id?/*.ts"], [])
+}

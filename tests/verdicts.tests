@@ -2,7 +2,7 @@
 // order of its reasons.
 
 import rerun { Run }
-import ./helpers { outcome, passed, why }
+import ./helpers { outcome, passed, script, why }
 
 test "only a pass stands" {
   run = passed(record => record.read("a", "1"))
@@ -119,4 +119,31 @@ test "a bad search, or two views of one thing, is always rerun" {
 
   result = outcome(run, "t.py=1", "t.py=1")
   expect result.0.count(reason => reason.starts_with("its record is incomplete: ")) == 1
+}
+
+test "reasons go by the kind of observation, whatever order those were made in" {
+  var run = script(record => {
+    record.searched_by_pattern("fx/*", ["fx/a"])
+    record.checked_group("d", false)
+    record.checked_item("i", false)
+    record.missed("m")
+    record.listed("g", ["a"])
+    record.read("r", "1")
+  })
+
+  run.verdict = :failed
+  (reasons, unwatched) =
+    outcome(run, "t.py=1 fx/a=1 g/a=1 r=1", "t.py=1 r=2 fx/b=1 g/b=1 i=1 m=1 d/")
+  expect unwatched.is_empty()
+  expect reasons == [
+    "it failed last time",
+    "r has changed",
+    "b was added to g",
+    "a was removed from g",
+    "m now exists",
+    "i is now an item",
+    "d is now a group",
+    "fx/a no longer matches fx/*",
+    "fx/b now matches fx/*",
+  ]
 }

@@ -2,7 +2,7 @@
 
 import json
 import rerun { Run, Snapshot }
-import ./helpers { searcher_by }
+import ../helpers { searcher_by }
 
 // Whether a pattern matches a path. Both are in their one spelling, and a group's ends with a
 // slash.

@@ -4,7 +4,7 @@
 import rerun { Record, Run, Verdict }
 import ../helpers { unwatched_in }
 import ./world {
-  Place, Probe, Query, Search, Target, World, ask, can_tell_apart, unwatched_in_model, world_of,
+  Place, Probe, Query, Search, Target, World, ask, can_tell_apart, unwatched_in_model, every_world,
 }
 
 // What the model remembers of a test's last run.
@@ -177,33 +177,42 @@ fn expect_plan(runs: Map<Text, Run>, memories: Map<Text, Memory>, before: World,
   expect unwatched_in(plan).sorted() == unwatched_in_model(queries, before, now)
 }
 
+// Runs one test in `before`, and checks its plan in each of the later worlds.
+fn expect_plans(
+  before: World,
+  later: [World],
+  targets: [Target],
+  probes: [Probe],
+  verdict: Verdict,
+  is_traced: Bool,
+) {
+  (run, memory) = run_test(before, targets, verdict, is_traced, probes)
+  runs: Map<Text, Run> = Map.of_pairs([("first", run)])
+  memories: Map<Text, Memory> = Map.of_pairs([("first", memory)])
+  for now in later { expect_plan(runs, memories, before, now) }
+}
+
+fn expect_plans_from_every_world(
+  targets: [Target],
+  probes: [Probe],
+  verdict: Verdict = :passed,
+  is_traced: Bool = true,
+) {
+  worlds = every_world()
+  for before in worlds {
+    expect_plans(before, worlds, targets, probes, verdict, is_traced)
+  }
+}
+
 test "every lookup is judged rightly between every two sets of files" {
   set_time_limit(120s)
-  worlds = List.filled_by(1 << Place.all.size, world_of)
-  for before in worlds {
-    for target in Target.all {
-      (run, memory) = run_test(before, [target], :passed, true)
-      runs: Map<Text, Run> = Map.of_pairs([("first", run)])
-      memories: Map<Text, Memory> = Map.of_pairs([("first", memory)])
-      for now in worlds { expect_plan(runs, memories, before, now) }
-    }
-  }
+  expect_plans_from_every_world([each(Target.all)], [])
 }
 
 fn every_probe() -> List<Probe> {
   Search.all.map(search => Probe.search(search))
     + Place.all.map(place => Probe.is_file(place))
     + Target.all.map(target => Probe.is_folder(target))
-}
-
-fn expect_plans_from_every_world(targets: [Target], probes: [Probe]) {
-  worlds = List.filled_by(1 << Place.all.size, world_of)
-  for before in worlds {
-    (run, memory) = run_test(before, targets, :passed, true, probes)
-    runs: Map<Text, Run> = Map.of_pairs([("first", run)])
-    memories: Map<Text, Memory> = Map.of_pairs([("first", memory)])
-    for now in worlds { expect_plan(runs, memories, before, now) }
-  }
 }
 
 test "so is every search and check" {
@@ -223,13 +232,7 @@ test "a test that looks everywhere gets all of its reasons, however its run ende
   (verdict, is_traced) =
     each((Verdict.passed, false), (Verdict.failed, true), (Verdict.unfinished, true))
   targets: List<Target> = [:top, :ab, :a_b, :ab, :a_b_c, :a, :d, :d_e]
-  worlds = List.filled_by(1 << Place.all.size, world_of)
-  for before in worlds {
-    (run, memory) = run_test(before, targets, verdict, is_traced)
-    runs: Map<Text, Run> = Map.of_pairs([("first", run)])
-    memories: Map<Text, Memory> = Map.of_pairs([("first", memory)])
-    for now in worlds { expect_plan(runs, memories, before, now) }
-  }
+  expect_plans_from_every_world(targets, [], verdict, is_traced)
 }
 
 // The usual places are too few for a big change to a group. Here, each of six names in a folder may
@@ -255,9 +258,6 @@ test "changes of any size to two groups are judged rightly" (
   verdict: Verdict,
   probes: List<Probe>,
 ) {
-  before = wide_world(slots[0], slots[1])
-  (run, memory) = run_test(before, [:a, :a_b], verdict, true, probes)
-  runs: Map<Text, Run> = Map.of_pairs([("first", run)])
-  memories: Map<Text, Memory> = Map.of_pairs([("first", memory)])
-  expect_plan(runs, memories, before, wide_world(slots[2], slots[3]))
+  (before, now) = (wide_world(slots[0], slots[1]), wide_world(slots[2], slots[3]))
+  expect_plans(before, [now], [:a, :a_b], probes, verdict, is_traced: true)
 }

@@ -4,7 +4,7 @@
 import rerun { Record, Run }
 import ../helpers { unwatched_in }
 import ./world {
-  Answer, Place, Probe, Query, Target, World, ask, folder_of, unwatched_in_model, world_of,
+  Answer, Place, Probe, Query, Target, World, ask, folder_of, unwatched_in_model, world_with,
 }
 
 type Action =
@@ -144,18 +144,17 @@ fn expect_plans_with_scratch(actions: [Action], before: World, others: [World]) 
   }
 }
 
-type Files = Int where 0 <= it < 64
-
 test "a test that makes scratch is skipped just when the rest is unchanged" (
   actions: List<Action>,
-  before: Files,
-  now: Files,
+  before: Set<Place>,
+  now: Set<Place>,
 ) {
-  expect_plans_with_scratch(actions, world_of(before), [world_of(now)])
+  expect_plans_with_scratch(actions, world_with(before.keys()), [world_with(now.keys())])
 }
 
 test "so is one that lists a folder, whose name a file then takes too" {
-  expect_plans_with_scratch([:list(:a_b)], world_of(56), [world_of(28)])
+  before = world_with([:a_c, :a_b_c, :d_e_f])
+  expect_plans_with_scratch([:list(:a_b)], before, [world_with([:a_b, :a_c, :a_b_c])])
 }
 
 test "so is one that takes any three steps around one name" {
@@ -174,8 +173,13 @@ test "so is one that takes any three steps around one name" {
     :probe(:search(:in_a)),
   ]
 
-  // These have nothing, then "ab" and "a/b", then "a/b/c", and then an empty "a".
-  worlds = [0, 6, 16].map(world_of) + [World { folders: Set.of([Text("a")]) }]
+  worlds: List<World> = [
+    World {},
+    world_with([:ab, :a_b]),
+    world_with([:a_b_c]),
+    World { folders: Set.of([Text("a")]) },
+  ]
+
   (first, before) = (each(choices), each(worlds))
   for second in choices {
     for third in choices {

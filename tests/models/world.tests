@@ -83,14 +83,18 @@ pub fn folder_of(path: Str) -> Text {
   if path.cut_last('/') is (folder, some(_)) { folder } else { "." }
 }
 
-// Bit i of `present` says whether the world has a file at place i.
-pub fn world_of(present: Int) -> World {
+// A world that has a file at each of these places.
+pub fn world_with(places: [Place]) -> World {
   var world = World {}
-  for at, place in Place.all {
-    if (present >> at) % 2 == 1 { world.files[place.path] = "1" }
-  }
-
+  for place in places { world.files[place.path] = "1" }
   world
+}
+
+// A world for each set of places.
+pub fn every_world() -> List<World> {
+  var sets: List<List<Place>> = [[]]
+  for place in Place.all { sets += sets.map(places => places + [place]) }
+  sets.map(places => world_with(places))
 }
 
 // Anything that a test can find out about a world.
@@ -182,4 +186,8 @@ pub fn unwatched_in_model(queries: [Query], before: World, now: World) -> List<T
   }
 
   found.sorted()
+}
+
+test "there's a different world for each of the 64 sets of places" {
+  expect Set.of(every_world().map(world => world.files.keys())).size == 64
 }

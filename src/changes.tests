@@ -49,7 +49,7 @@ test "asking whether a name is an item watches it come and go, but not its conte
   expect found == ["a edited"]
 }
 
-test "asking whether it's a group watches no item" {
+test "asking whether a name is a group watches no item" {
   answer = each(false, true)
   expect unwatched("", "g=1 g/a=1", record => record.checked_group("g", answer))
     == ["g created", "g/a created"]

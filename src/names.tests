@@ -15,7 +15,7 @@ test "dots, spaces and capitals inside a part are kept" {
   expect Name.parse(text) is some(name) and Str(name) == text
 }
 
-test "they're kept in a longer spelling too, as is anything else" {
+test "a name with extra dots and slashes keeps all that's inside its parts" {
   text = each("Café/É", " a/ /b ", "a\\b", "~/a", "C:/a", "a\n")
   expect Name.parse("./{text}/") is some(name) and Str(name) == text
 }

@@ -139,14 +139,14 @@ test "a bad pattern leaves a gap that quotes it, and isn't recorded" {
   expect record.is_empty()
 }
 
-test "so does a found name that doesn't match" {
+test "a found name that doesn't match its pattern leaves a gap, and the search isn't recorded" {
   (pattern, name) = each(("a/*.json", "a/b/c.json"), ("a/*/", "a/x"), ("a/*.json", "./b.json"))
   var record = Record()
   record.searched_by_pattern(pattern, ["a/good.json/", name, "other"])
   expect record.causes() == ["\"{name}\" doesn't match {pattern}"] and record.is_empty()
 }
 
-test "so does a found name that's bad" {
+test "a found name that's bad leaves a gap, and the search isn't recorded" {
   name = each("../a", "/a", ".", "./", "")
   var record = Record()
   record.searched_by_pattern("**", ["a", name])

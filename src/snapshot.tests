@@ -38,7 +38,7 @@ test "a bad name is refused and changes nothing" {
   expect snapshot == Snapshot()
 }
 
-test "a refusal says what's wrong" {
+test "a snapshot's refusal says what's wrong" {
   expect "{SnapshotError.bad_name("/a")}"
     == `"/a" isn't a relative path below the top group, without ".."`
   expect "{SnapshotError.two_fingerprints("a")}" == "a was given two different fingerprints"

@@ -23,7 +23,7 @@ test "a run is saved in a stable form, and reads back the same" {
 
 const run_with_scratch = `{"verdict":"passed","record":{"reads":{},"listings":{},"misses":{},"gaps":[],"scratch":["work"],"scratch_count":1}}`
 
-test "so is its scratch, without what it made inside that" {
+test "a run's scratch is saved in a stable form, without what it made inside that" {
   run = passed(record => {
     for name in ["./work/", "work", "work/a"] { record.made(name) }
   })
@@ -67,7 +67,7 @@ test "every verdict and gap is saved in a stable form" {
     .contains(`"gaps":[{"bad_name":"/a"},{"changed_during_run":"b"},{"bad_member":["g","../"]}]`)
 }
 
-test "so are the gaps of a search by pattern" {
+test "the gaps of a search by pattern are saved in a stable form" {
   run = passed(record => {
     record.searched_by_pattern("[", [])
     record.searched_by_pattern("a", ["b"])

@@ -93,7 +93,7 @@ test "every short part of a pattern matches what it should" {
   expect_same_matches(patterns, joinings(["a", "é", "😀"], "", 4))
 }
 
-test "so does every short run of parts" {
+test "every pattern of a few parts matches what it should" {
   set_time_limit(120s)
   patterns = joinings(["a", "b", "*", "a*", "**"], "/", 4)
   end = each("", "/")
@@ -125,7 +125,7 @@ table NamePart | text: Str {
 
 type Parts<T> = List<T> where 1 <= it.size <= 6
 
-test "so do any patterns, among any items" (
+test "any patterns match what they should, among any items" (
   patterns: List<(Parts<PatternPart>, Bool)>,
   items: List<Parts<NamePart>>,
 ) {
@@ -162,7 +162,7 @@ test "a pattern is refused exactly when it has another tool's syntax, for any tw
   }
 }
 
-test "and wherever that is in a short pattern" {
+test "a short pattern is refused exactly when it has another tool's syntax, wherever that is" {
   set_time_limit(120s)
   for pattern in joinings(["a", "(", ")", "@", "+", "!", "?", "*", "a/", "*/"], "", 4) {
     expect_refused_just_for_other_syntax(pattern)

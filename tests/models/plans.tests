@@ -215,12 +215,12 @@ fn every_probe() -> List<Probe> {
     + Target.all.map(target => Probe.is_folder(target))
 }
 
-test "so is every search and check" {
+test "every search and check is judged rightly between every two sets of files" {
   set_time_limit(120s)
   expect_plans_from_every_world([], [each(every_probe())])
 }
 
-test "so are all of them together, beside reads, listings and misses of the same names" {
+test "searches and checks are judged rightly beside reads, listings and misses of the same names" {
   set_time_limit(120s)
   expect_plans_from_every_world(Target.all, every_probe())
 }

@@ -75,6 +75,9 @@ test "every two sights of a short name are complete exactly when they're possibl
   }
 }
 
-test "so are any sights of any name" (name: Text, sights: List<Sight>) {
+test "any sights of any name are complete exactly when they're possible" (
+  name: Text,
+  sights: List<Sight>,
+) {
   expect_complete_if_possible(name, sights)
 }

@@ -152,12 +152,12 @@ test "a test that makes scratch is skipped just when the rest is unchanged" (
   expect_plans_with_scratch(actions, world_with(before.keys()), [world_with(now.keys())])
 }
 
-test "so is one that lists a folder, whose name a file then takes too" {
+test "a test that lists a folder is judged rightly once a file takes that name too" {
   before = world_with([:a_c, :a_b_c, :d_e_f])
   expect_plans_with_scratch([:list(:a_b)], before, [world_with([:a_b, :a_c, :a_b_c])])
 }
 
-test "so is one that takes any three steps around one name" {
+test "a test that takes any three steps around a name in its scratch is judged rightly" {
   set_time_limit(120s)
   choices: List<Action> = [
     :write(:a_b),

@@ -2,14 +2,13 @@
 
 import json
 import rerun { Record, Run, Snapshot }
+import ./support/timing { expect_reruns, expect_unwatched, timed_plan }
 
 const group_count = 2_000
 const group_size = 100
 const test_count = 20_000
 const reads_per_test = 90
 const misses_per_test = 10
-
-data WrongPlan { detail: Text }
 
 fn item_name(group: Int, item: Int) -> Text { "src/package{group}/file{item}.txt" }
 
@@ -45,17 +44,9 @@ fn main() {
   now.add(item_name(3, 100), "new")
   now.add("local/package4/file0.txt", "new")
 
-  started = Clock.monotonic()
-  plan = rerun.plan(tests, runs, before, now)
-  Console.print("planned in {Clock.monotonic() - started}")
-
+  plan = timed_plan("planned", forever, runs, before, now)
   numbers = List.filled_by(test_count, number => number)
   affected = numbers.filter(number => number % group_count is 1 | 3 | 4)
-  if plan.reruns.keys() != affected.map(number => tests[number]) {
-    fail WrongPlan { detail: "{plan.reruns.size} reruns" }
-  }
-
-  if plan.unwatched.map((item, _) => Text(item)) != [item_name(2, 99)] {
-    fail WrongPlan { detail: "{plan.unwatched.size} unwatched changes" }
-  }
+  expect_reruns(plan, affected.map(number => tests[number]))
+  expect_unwatched(plan, [item_name(2, 99)])
 }

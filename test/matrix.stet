@@ -2,50 +2,32 @@
 // common, and only their combination is rare.
 
 import rerun { Record, Run, Snapshot }
+import ./support/timing { expect_skipped, filled_in, timed_plan }
 
 const golden = "packages/integration/src/test/resources/golden"
 const items_per_test = 10
 const time_limit = 10s
 
-data WrongPlan { detail: Text }
-
 // There's a test for each way to put a number in place of each "#" in the pattern. Its items have
 // the same numbers, and any digit in place of "%".
 data Matrix { item: Text, pattern: Text, values: Size }
 
-fn filled_in(template: Str, values: Size, test_number: Int) -> Text {
-  var text = "", left = test_number
-  for byte in template.bytes {
-    if byte == '#' {
-      text.add_int(left % values)
-      left /= values
-    } else {
-      text.push(byte)
-    }
-  }
-
-  text
-}
-
 fn try_matrix(matrix: Matrix) {
+  mark_count = matrix.pattern.count("#")
   var snapshot = Snapshot(), runs = Map<Text, Run>()
-  for number in 0..matrix.values.pow(matrix.pattern.count("#")) {
-    item = filled_in(matrix.item, matrix.values, number)
+  for test_number in 0..matrix.values.pow(mark_count) {
+    numbers = List.filled_by(mark_count, at => test_number / matrix.values.pow(at) % matrix.values)
+    item = filled_in(matrix.item, numbers)
     found = List.filled_by(items_per_test, digit => item.replace("%", "{digit}"))
     for name in found { snapshot.add(name, "1") }
 
     var record = Record()
-    record.searched_by_pattern(filled_in(matrix.pattern, matrix.values, number), found)
-    runs["test {number}"] = Run { verdict: :passed, record }
+    record.searched_by_pattern(filled_in(matrix.pattern, numbers), found)
+    runs["test {test_number}"] = Run { verdict: :passed, record }
   }
 
-  started = Clock.monotonic()
-  plan = rerun.plan(runs.keys(), runs, snapshot, snapshot)
-  elapsed = Clock.monotonic() - started
-  Console.print("{matrix.pattern}: planned {runs.size} tests in {elapsed}")
-
-  if elapsed > time_limit { fail WrongPlan { detail: "it took {elapsed}" } }
-  if plan.skipped != runs.keys() { fail WrongPlan { detail: "{plan.reruns.size} reruns" } }
+  plan = timed_plan("{runs.size} tests like {matrix.pattern}", time_limit, runs, snapshot, snapshot)
+  expect_skipped(plan, runs.keys())
 }
 
 fn main() {

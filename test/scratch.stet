@@ -2,12 +2,11 @@
 
 import json
 import rerun { Record, Run, Snapshot }
+import ./support/timing { expect_skipped, expect_unwatched, timed }
 
 const test_count = 20_000
 const items_per_test = 100
 const leftover_count = 200_000
-
-data WrongPlan { detail: Text }
 
 fn tidy_run(number: Int) -> Run {
   var record = Record()
@@ -42,18 +41,14 @@ fn main() {
   var now = copy before
   for name in leftovers { now.add(name, "2") }
 
-  started = Clock.monotonic()
-  var runs = Map<Text, Run>()
-  for number in 0..test_count { runs["test {number}"] = tidy_run(number) }
-  runs["untidy"] = untidy_run(leftovers)
-  runs = json.decode<Map<Text, Run>>(json.encode(runs))
-  plan = rerun.plan(runs.keys(), runs, before, now)
-  elapsed = Clock.monotonic() - started
-  Console.print("recorded, saved and planned in {elapsed}")
+  tests = List.filled_by(test_count, number => "test {number}") + ["untidy"]
+  plan = timed("recorded, saved and planned", 30s, () => {
+    var runs = Map<Text, Run>()
+    for number in 0..test_count { runs[tests[number]] = tidy_run(number) }
+    runs["untidy"] = untidy_run(leftovers)
+    rerun.plan(tests, json.decode<Map<Text, Run>>(json.encode(runs)), before, now)
+  })
 
-  if elapsed > 30s { fail WrongPlan { detail: "it took {elapsed}" } }
-  if plan.skipped != runs.keys() { fail WrongPlan { detail: "{plan.reruns.size} reruns" } }
-  if plan.unwatched.map((item, _) => Text(item)) != leftovers {
-    fail WrongPlan { detail: "{plan.unwatched.size} unwatched changes" }
-  }
+  expect_skipped(plan, tests)
+  expect_unwatched(plan, leftovers)
 }

@@ -5,9 +5,10 @@
 part src/proofs/reasons
 
 import ./src/differences { compare, count_only_in, is_big_change }
+import ./src/gaps { Gap }
 import ./src/names { Entry, Name }
 import ./src/patterns { Pattern }
-import ./src/record { Gap, Record, Run }
+import ./src/record { Record, Run }
 import ./src/search { Matches, finds, is_result }
 import ./src/snapshot { Snapshot }
 

@@ -9,6 +9,7 @@ must terminate
 
 import ./reasons
 import ./src/changes
+import ./src/gaps
 import ./src/names
 import ./src/patterns
 import ./src/record
@@ -22,7 +23,7 @@ pub type Fingerprint = snapshot.Fingerprint
 pub type Snapshot = snapshot.Snapshot
 pub type SnapshotError = snapshot.SnapshotError
 pub type Record = record.Record
-pub type Gap = record.Gap
+pub type Gap = gaps.Gap
 pub type Run = record.Run
 pub type Verdict = record.Verdict
 pub type Reason = reasons.Reason

@@ -66,6 +66,11 @@ pub fn Name.parse_below_top(text: Str) -> Name? {
   if name == top { none } else { name }
 }
 
+// Says what's wrong with a text that `Name.parse` or `Name.parse_below_top` refused.
+pub fn bad_name_message(text: Str) -> Text {
+  "\"{text}\" isn't a relative path below the top group, without \"..\""
+}
+
 // The group that this name is directly in. For the top group, that's itself.
 pub fn Name.parent(self) -> Name {
   claim never panics

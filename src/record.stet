@@ -4,6 +4,7 @@
 // even if its runner ignores the problem.
 
 import json { Json }
+import ./gaps { Gap }
 import ./names { Entry, Name, could_be_member, top }
 import ./patterns { Matcher, Pattern, matches }
 import ./snapshot { Fingerprint }
@@ -47,32 +48,6 @@ pub type Record {
 // the two counts show the loss of any one.
 pub Record is Json { omits_defaults = true }
 pub Run is Json
-pub Gap is Json
-
-// Why a record can't be trusted to hold all that the test depends on.
-pub type Gap =
-  | reported(Text)
-  | bad_name(Text)
-  | bad_member(group: Name, member: Text)
-  | changed_during_run(Name)
-  | bad_pattern(Text)
-  | bad_match(pattern: Pattern, found: Text)
-  | matches_changed_during_run(Pattern)
-
-pub Gap is Shown {
-  fn text(self) -> Text {
-    match self {
-      :reported(why) => why
-      :bad_name(name) => "\"{name}\" isn't a relative path below the top group, without \"..\""
-      :bad_member(group, member) => "\"{member}\" can't be a direct member of {group}"
-      :changed_during_run(name) => "{name} changed while the test ran"
-      :bad_pattern(pattern) =>
-        "\"{pattern}\" isn't a relative path whose only wildcards are *, ? and a ** part"
-      :bad_match(pattern, found) => "\"{found}\" doesn't match {pattern}"
-      :matches_changed_during_run(pattern) => "the matches of {pattern} changed while the test ran"
-    }
-  }
-}
 
 pub fn Record.new() -> Record {
   claim result.is_empty() and not result.has_gap()

@@ -3,7 +3,7 @@
 part proofs/snapshot
 
 import json { Json }
-import ./names { Entry, Name, members_differ, top }
+import ./names { Entry, Name, bad_name_message, members_differ, top }
 
 // Any text that changes whenever the item does, such as a hash of its contents.
 pub type Fingerprint = Text
@@ -29,7 +29,7 @@ pub type SnapshotError = bad_name(Text) | two_fingerprints(Name)
 pub SnapshotError is Shown {
   fn text(self) -> Text {
     match self {
-      :bad_name(name) => "\"{name}\" isn't a relative path below the top group, without \"..\""
+      :bad_name(name) => bad_name_message(name)
       :two_fingerprints(name) => "{name} was given two different fingerprints"
     }
   }

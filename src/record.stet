@@ -26,9 +26,12 @@ pub type Record {
   pub readonly group_checks: Map<Name, Bool> = Map(),
   // Each pattern that it searched by, with all that it found.
   pub readonly searches: Map<Pattern, Set<Entry>> = Map(),
+  // How many checks and searches there are. Older saves lack those three fields, so a missing one
+  // reads as empty, and only this count shows that a newer save has lost one.
   question_count: Size = 0,
   // The names that it made for itself. What it then found in them is in none of the fields above.
   scratch: Set<Name> = Set(),
+  // The size of `scratch`, which shows in the same way that a save has lost that field.
   scratch_count: Size = 0,
 }
   claim @question_count == @item_checks.size + @group_checks.size + @searches.size,
@@ -43,9 +46,8 @@ pub type Record {
     if not (old self).hides_conflict() { not @hides_conflict() }
   }
 
-// A saved record that has lost a field is refused and not trusted. The first four have no default.
-// Older records lack the others, so those are only saved if they hold something, and then
-// the two counts show the loss of any one.
+// A saved record that has lost a field is refused and not trusted. The first four have no default,
+// and the others are only saved if they hold something.
 pub Record is Json { omits_defaults = true }
 pub Run is Json
 
@@ -59,22 +61,28 @@ pub fn Record.new() -> Record {
 pub fn Record.is_empty(self) -> Bool {
   claim result == (@observation_count() == 0)
 
-  @reads.is_empty() and @listings.is_empty() and @misses.is_empty() and @question_count == 0
+  @reads.is_empty()
+    and @listings.is_empty()
+    and @misses.is_empty()
+    and @item_checks.is_empty()
+    and @group_checks.is_empty()
+    and @searches.is_empty()
 }
 
-// This goes up through the name's groups, so it takes no longer for a test that made many names.
-fn Record.has_made(self, name: Name) -> Bool {
+// Whether the test made this name, or a group that it's inside. This goes up through the name's
+// groups, so it takes no longer for a test that made many names.
+fn Record.scratch_covers(self, name: Name) -> Bool {
   claim result == @is_scratch(name)
 
   if @scratch.is_empty() { return false }
 
-  var place = copy name
-  while not @scratch.has(place) {
-    decreases place.distance_to_top()
-    invariant @is_scratch(place) == @is_scratch(name)
+  var outer = copy name
+  while not @scratch.has(outer) {
+    decreases outer.distance_to_top()
+    invariant @is_scratch(outer) == @is_scratch(name)
 
-    if place == top { return false }
-    place = place.parent()
+    if outer == top { return false }
+    outer = outer.parent()
   }
 
   true
@@ -92,4 +100,13 @@ fn Record.saw_group(self, name: Name) -> Bool {
 
 fn Record.saw_no_group(self, name: Name) -> Bool {
   @misses.has(name) or @group_checks.get(name) == false
+}
+
+// Whether it passes as complete, though it says that some name both was and wasn't there. Only
+// scratch may come and go.
+spec fn Record.hides_conflict(self) -> Bool {
+  not @has_gap() and any name: Name {
+    not @is_scratch(name)
+      and ((@saw_item(name) and @saw_no_item(name)) or (@saw_group(name) and @saw_no_group(name)))
+  }
 }

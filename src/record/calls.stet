@@ -25,7 +25,7 @@ pub fn Record.read(edit self, name: Str, fingerprint: Str) {
     return
   }
 
-  if @has_made(item) { return }
+  if @scratch_covers(item) { return }
   if @saw_no_item(item) or (@reads.get(item) is some(earlier) and earlier != fingerprint) {
     @gaps.add(:changed_during_run(item))
   }
@@ -63,7 +63,7 @@ pub fn Record.listed(edit self, name: Str, members: [Text]) {
     return
   }
 
-  if @has_made(group) { return }
+  if @scratch_covers(group) { return }
 
   seen = Set.of(members)
   if @saw_no_group(group) or (@listings.get(group) is some(earlier) and earlier != seen) {
@@ -95,7 +95,7 @@ pub fn Record.missed(edit self, name: Str) {
     return
   }
 
-  if (@saw_item(missing) or @saw_group(missing)) and not @has_made(missing) {
+  if (@saw_item(missing) or @saw_group(missing)) and not @scratch_covers(missing) {
     @gaps.add(:changed_during_run(missing))
   }
 
@@ -242,15 +242,7 @@ pub fn Record.checked_item(edit self, name: Str, is_item: Bool) {
     return
   }
 
-  if @has_made(item) {
-    if is_item or @item_checks.has(item) { return }
-  } else {
-    saw_otherwise = if is_item { @saw_no_item(item) } else { @saw_item(item) }
-    if saw_otherwise { @gaps.add(:changed_during_run(item)) }
-  }
-
-  if not @item_checks.has(item) { @question_count += 1 }
-  @item_checks[item] = is_item
+  @add_check(:is_item, item, is_item)
 }
 
 // Records that the test asked whether a name is a group, and the answer. The group's members don't
@@ -283,19 +275,30 @@ pub fn Record.checked_group(edit self, name: Str, is_group: Bool) {
     return
   }
 
-  @add_group_check(group, is_group)
+  @add_check(:is_group, group, is_group)
 }
 
-fn Record.add_group_check(edit self, group: Name, is_group: Bool) {
-  if @has_made(group) {
-    if is_group or @group_checks.has(group) { return }
-  } else {
-    saw_otherwise = if is_group { @saw_no_group(group) } else { @saw_group(group) }
-    if saw_otherwise { @gaps.add(:changed_during_run(group)) }
+type Question = is_item | is_group
+
+fn Record.add_check(edit self, question: Question, take name: Name, answer: Bool) {
+  in_scratch = @scratch_covers(name)
+  if not in_scratch and @saw_otherwise(question, name, answer) {
+    @gaps.add(:changed_during_run(name))
   }
 
-  if not @group_checks.has(group) { @question_count += 1 }
-  @group_checks[group] = is_group
+  edit answers = if question == :is_item { @item_checks } else { @group_checks }
+
+  // In scratch only a no is recorded, and it doesn't replace a yes from before the name was made.
+  if in_scratch and (answer or answers.has(name)) { return }
+  if not answers.has(name) { @question_count += 1 }
+  answers[name] = answer
+}
+
+fn Record.saw_otherwise(self, question: Question, name: Name, answer: Bool) -> Bool {
+  match question {
+    :is_item => if answer { @saw_no_item(name) } else { @saw_item(name) }
+    :is_group => if answer { @saw_no_group(name) } else { @saw_group(name) }
+  }
 }
 
 // Records that the test wrote a whole item, or created an empty group. From now on, that name and
@@ -332,8 +335,8 @@ pub fn Record.made(edit self, name: Str) {
   }
 
   group = made.parent()
-  if group != top { @add_group_check(group, true) }
-  if @has_made(made) { return }
+  if group != top { @add_check(:is_group, group, true) }
+  if @scratch_covers(made) { return }
   @scratch.add(made)
   @scratch_count += 1
 }

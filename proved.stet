@@ -1,13 +1,13 @@
 // Laws about several calls. This file is only here for its proofs, so users can't import it.
 
 import json
-import ./reasons { equal_run_stands, still_stands }
-import ./rerun { Entry, Name, Pattern, Record, Run, Snapshot, Verdict }
-import ./src/changes { change_of, watches, watching_tells_apart }
+import ./rerun { Change, Entry, Name, Pattern, Record, Run, Snapshot, Verdict }
+import ./src/changes { change_of, watches }
 import ./src/names { could_be_member }
 import ./src/patterns { matches }
 import ./src/record { forgets_nothing }
-import ./src/snapshot { SavedSnapshot, has_groups_of, loses_nothing, restores }
+import ./src/skipping { equal_run_stands, still_stands }
+import ./src/snapshot { SavedSnapshot, has_groups_of, listing_shows, loses_nothing, restores }
 
 // What a runner can do to a record.
 pub type RecordCall =
@@ -273,6 +273,21 @@ pub fn change_is_noticed(
   }
 
   plan.unwatched.has(item) or not plan.reruns.is_empty()
+}
+
+// Watching is for real: a run that watches a change can't stand both before it and after.
+pub proof fn watching_tells_apart(
+  run: Run,
+  item: Name,
+  change: Change,
+  before: Snapshot,
+  now: Snapshot,
+) {
+  require change_of(item, before, now) == change, watches(run.record, item, change)
+  claim not (still_stands(run, before) and still_stands(run, now))
+
+  listing_shows(before, item)
+  listing_shows(now, item)
 }
 
 // A run that's saved reads back the same, alone or with the rest of its suite.

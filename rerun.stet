@@ -14,6 +14,7 @@ import ./src/names
 import ./src/patterns
 import ./src/record
 import ./src/search
+import ./src/skipping { still_stands }
 import ./src/snapshot
 
 pub type Name = names.Name
@@ -60,7 +61,7 @@ pub fn plan(tests: [Text], runs: Map<Text, Run>, before: Snapshot, now: Snapshot
 
   claim if succeeds {
     every name in result.skipped {
-      tests.has(name) and runs.get(name) is some(run) and reasons.still_stands(run, now)
+      tests.has(name) and runs.get(name) is some(run) and still_stands(run, now)
     }
   }
 
@@ -127,12 +128,12 @@ pub fn plan(tests: [Text], runs: Map<Text, Run>, before: Snapshot, now: Snapshot
 }
 
 spec fn can_skip(last_run: Run?, now: Snapshot) -> Bool {
-  last_run is some(run) and reasons.still_stands(run, now)
+  last_run is some(run) and still_stands(run, now)
 }
 
 spec fn is_justified(why: [Reason], last_run: Run?, now: Snapshot) -> Bool {
   run = last_run else return why == [:new_test]
-  not reasons.still_stands(run, now)
+  not still_stands(run, now)
     and why.size > 0
     and (every reason in why { reasons.is_due(reason, run, now) })
     and every reason: Reason { reasons.has_if_due(why, reason, run, now) }

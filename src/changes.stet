@@ -2,10 +2,9 @@
 
 import ./names { Entry, Name }
 import ./patterns { Pattern, matches }
-import ../reasons { still_stands }
-import ./record { Record, Run }
+import ./record { Record }
 import ./search { matched_by_any }
-import ./snapshot { Snapshot, listing_shows }
+import ./snapshot { Snapshot }
 
 pub type Change = created | edited | removed
 
@@ -139,19 +138,4 @@ fn Watched.covers_by_name(self, item: Name, change: Change) -> Bool {
   @reads.has(item)
     or @misses.has(item)
     or (change != :edited and (@listings.has(item.parent()) or @item_checks.has(item)))
-}
-
-// Watching is for real: a run that watches a change can't stand both before it and after.
-pub proof fn watching_tells_apart(
-  run: Run,
-  item: Name,
-  change: Change,
-  before: Snapshot,
-  now: Snapshot,
-) {
-  require change_of(item, before, now) == change, watches(run.record, item, change)
-  claim not (still_stands(run, before) and still_stands(run, now))
-
-  listing_shows(before, item)
-  listing_shows(now, item)
 }

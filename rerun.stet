@@ -7,8 +7,10 @@ pub module
 must not panic
 must terminate
 
+import ./judge
 import ./reasons
 import ./src/changes
+import ./src/due { has_if_due, is_brief, is_due }
 import ./src/gaps
 import ./src/names
 import ./src/patterns
@@ -73,7 +75,7 @@ pub fn plan(tests: [Text], runs: Map<Text, Run>, before: Snapshot, now: Snapshot
   // However much has changed, no test gets more than five reasons about one group's members or one
   // pattern's matches.
   claim if succeeds {
-    every _, why in result.reruns { reasons.is_brief(why) }
+    every _, why in result.reruns { is_brief(why) }
   }
 
   // Both keep the order that the tests were given in.
@@ -111,7 +113,7 @@ pub fn plan(tests: [Text], runs: Map<Text, Run>, before: Snapshot, now: Snapshot
   for name in tests {
     why: List<Reason> = match runs.get(name) {
       none => [:new_test]
-      some(run) => reasons.reasons_to_rerun(run, now, matches)
+      some(run) => judge.reasons_to_rerun(run, now, matches)
     }
 
     if why.is_empty() { skipped.push(name) } else { reruns[name] = why }
@@ -135,8 +137,8 @@ spec fn is_justified(why: [Reason], last_run: Run?, now: Snapshot) -> Bool {
   run = last_run else return why == [:new_test]
   not still_stands(run, now)
     and why.size > 0
-    and (every reason in why { reasons.is_due(reason, run, now) })
-    and every reason: Reason { reasons.has_if_due(why, reason, run, now) }
+    and (every reason in why { is_due(reason, run, now) })
+    and every reason: Reason { has_if_due(why, reason, run, now) }
 }
 
 spec fn is_watched(item: Name, change: Change, tests: [Text], runs: Map<Text, Run>) -> Bool {

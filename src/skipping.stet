@@ -1,4 +1,4 @@
-// The rule for skipping a test. It's kept apart from the code in reasons.stet, which is proved to
+// The rule for skipping a test. It's kept apart from the code in judge.stet, which is proved to
 // follow it.
 
 import ./names { Entry }

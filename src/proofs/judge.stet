@@ -1,6 +1,6 @@
 // Lemmas about putting a test's reasons together, and about counting a pattern's matches.
 
-part of reasons
+part of judge
 
 proof fn sources_explain_all(reasons: [Reason], run: Run, now: Snapshot) {
   require explains(reasons, :whole_run, run, now), explains(reasons, :reads, run, now)

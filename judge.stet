@@ -1,0 +1,375 @@
+// Judges one test's last run against the present, and gives every reason to run it again. The rules
+// that it's proved to follow are in src/skipping.stet and src/due.stet.
+//
+// This module is private. It's beside rerun.stet so that `reasons_to_rerun` can be `internal`.
+
+part src/proofs/judge
+
+import ./reasons { Reason }
+import ./src/differences { compare, count_only_in, is_big_change }
+import ./src/due {
+  Topic, are_all_gone, count_about, count_lost_matches, count_new_matches, has_if_due, is_brief,
+  is_due, topic_of,
+}
+import ./src/names { Entry, Name }
+import ./src/patterns { Pattern }
+import ./src/record { Record, Run }
+import ./src/search { Matches, finds, is_result }
+import ./src/skipping {
+  checks_match, have_same_members, is_complete_pass, listings_match, misses_match, reads_match,
+  searches_match, still_stands,
+}
+import ./src/snapshot { Snapshot }
+
+// Whether `current` says what each of the record's searches would find now.
+pub spec fn answers_searches(current: Matches, record: Record, now: Snapshot) -> Bool {
+  every pattern, _ in record.searches {
+    current.get(pattern) is some(found) and is_result(found, pattern, now)
+  }
+}
+
+// Returns every reason that a test is due, and none if its verdict still stands. This mustn't be
+// `pub`, or its `proved require` would have every release of a runner prove these claims again.
+internal fn reasons_to_rerun(run: Run, now: Snapshot, current: Matches) -> List<Reason> {
+  proved require answers_searches(current, run.record, now)
+  claim result.is_empty() == still_stands(run, now)
+  claim is_brief(result)
+  claim every reason in result { is_due(reason, run, now) }
+  claim every reason: Reason { has_if_due(result, reason, run, now) } by {
+    whole_run_is_explained(result, run, now)
+    prove explains(result, :reads, run, now)
+    prove explains(result, :listings, run, now)
+    prove explains(result, :misses, run, now)
+    prove explains(result, :checks, run, now)
+    prove explains(result, :searches, run, now)
+    sources_explain_all(result, run, now)
+  }
+
+  about_names = run_reasons(run)
+    + read_reasons(run, now)
+    + listing_reasons(run, now)
+    + miss_reasons(run, now)
+    + check_reasons(run, now)
+  about_patterns = search_reasons(run, now, current)
+  prove is_brief(about_names)
+  proof still_brief_together(about_names, about_patterns)
+  about_names + about_patterns
+}
+
+// The part of a run that a reason comes from.
+type Source = whole_run | reads | listings | misses | checks | searches
+
+spec fn source_of(reason: Reason, run: Run) -> Source {
+  opaque
+  match reason {
+    :new_test | :failed | :unfinished | :incomplete(_) | :empty_record => :whole_run
+    :changed(_) => :reads
+    :removed(item) => if run.record.reads.has(item) { :reads } else { :checks }
+    :group_removed(group) => if run.record.listings.has(group) { :listings } else { :checks }
+    :member_added(_, _) | :member_removed(_, _) | :group_changed(_, _, _) => :listings
+    :appeared(_) | :shadows(_, _) => :misses
+    :now_an_item(_) | :now_a_group(_) => :checks
+    :match_added(_, _) | :match_removed(_, _) | :matches_changed(_, _, _) => :searches
+  }
+}
+
+// Whether these include every reason that's due from one part of the run.
+spec fn explains(reasons: [Reason], source: Source, run: Run, now: Snapshot) -> Bool {
+  every reason: Reason {
+    source_of(reason, run) != source or has_if_due(reasons, reason, run, now)
+  }
+}
+
+spec fn has_summary_if_due(reasons: [Reason], group: Name, run: Run, now: Snapshot) -> Bool {
+  every added: Size {
+    every removed: Size {
+      has_if_due(reasons, :group_changed(group, added, removed), run, now)
+    }
+  }
+}
+
+// The reasons that hold whether or not anything has changed.
+fn run_reasons(run: Run) -> List<Reason> {
+  claim result.is_empty() == is_complete_pass(run)
+  claim every reason in result { topic_of(reason) is none }
+  claim result.has(:failed) == (run.verdict == :failed)
+  claim result.has(:unfinished) == (run.verdict == :unfinished)
+  claim result.has(:empty_record) == run.record.is_empty()
+  claim every gap in run.record.gaps { result.has(:incomplete(gap)) }
+  claim every reason in result {
+    reason is :failed | :unfinished | :empty_record
+      or (reason is :incomplete(gap) and run.record.gaps.has(gap))
+  }
+
+  var reasons: List<Reason> = match run.verdict {
+    :passed => []
+    :failed => [:failed]
+    :unfinished => [:unfinished]
+  }
+
+  for gap in run.record.gaps { reasons.push(:incomplete(gap)) }
+
+  // Every test depends on its own code at least, so this means that tracing didn't work.
+  if run.record.is_empty() { reasons.push(:empty_record) }
+  reasons
+}
+
+fn read_reasons(run: Run, now: Snapshot) -> List<Reason> {
+  claim result.is_empty() == reads_match(run.record, now)
+  claim every reason in result { topic_of(reason) is none }
+  claim every reason in result { is_due(reason, run, now) }
+  claim every item, _ in run.record.reads {
+    has_if_due(result, :changed(item), run, now) and has_if_due(result, :removed(item), run, now)
+  }
+
+  claim explains(result, :reads, run, now)
+
+  var reasons = List<Reason>()
+  for item, seen in run.record.reads {
+    match now.items.get(item) {
+      none => reasons.push(:removed(item))
+      some(current) => if current != seen { reasons.push(:changed(item)) }
+    }
+  }
+
+  reasons
+}
+
+fn listing_reasons(run: Run, now: Snapshot) -> List<Reason> {
+  claim result.is_empty() == listings_match(run.record, now)
+  claim is_brief(result)
+  claim every reason in result { topic_of(reason) is none | some(:members(_)) }
+  claim every reason in result { is_due(reason, run, now) }
+  claim every group, _ in run.record.listings { explains_listing(result, group, run, now) }
+  claim explains(result, :listings, run, now)
+
+  var reasons = List<Reason>()
+  for group, seen in run.record.listings {
+    invariant every name: Name {
+      count_about(reasons, :members(name)) <= if _rest.has(name) { 0 } else { 5 }
+    }
+
+    invariant every name, _ in run.record.listings {
+      _rest.has(name) or explains_listing(reasons, name, run, now)
+    }
+
+    match now.groups.get(group) {
+      none => reasons.push(:group_removed(group))
+      some(current) => reasons.append(member_reasons(group, seen, current))
+    }
+  }
+
+  reasons
+}
+
+// Whether these include every reason that's due about one listing.
+spec fn explains_listing(reasons: [Reason], group: Name, run: Run, now: Snapshot) -> Bool {
+  has_if_due(reasons, :group_removed(group), run, now)
+    and has_summary_if_due(reasons, group, run, now)
+    and every member: Text {
+      has_if_due(reasons, :member_added(group, member), run, now)
+        and has_if_due(reasons, :member_removed(group, member), run, now)
+    }
+}
+
+fn member_reasons(group: Name, seen: Set<Text>, current: Set<Text>) -> List<Reason> {
+  claim result.is_empty() == have_same_members(seen, current)
+  claim result.size <= 5
+  claim every reason in result { topic_of(reason) == :members(group) }
+  claim if is_big_change(seen, current) {
+    result.size == 1
+      and result[0] is :group_changed(name, added, removed)
+      and name == group
+      and added == count_only_in(current, seen)
+      and removed == count_only_in(seen, current)
+  }
+
+  claim is_big_change(seen, current) or every reason in result {
+    match reason {
+      :member_added(name, member) => name == group and current.has(member) and not seen.has(member)
+      :member_removed(name, member) =>
+        name == group and seen.has(member) and not current.has(member)
+      else => false
+    }
+  }
+
+  claim is_big_change(seen, current)
+    or every member in current { seen.has(member) or result.has(:member_added(group, member)) }
+
+  claim is_big_change(seen, current) or every member in seen {
+    current.has(member) or result.has(:member_removed(group, member))
+  }
+
+  match compare(seen, current) {
+    :few(added, removed) => added.map(member => Reason.member_added(group, member))
+      + removed.map(member => Reason.member_removed(group, member))
+    :many(added, removed) => [:group_changed(group, added, removed)]
+  }
+}
+
+fn miss_reasons(run: Run, now: Snapshot) -> List<Reason> {
+  claim result.is_empty() == misses_match(run.record, now)
+  claim every reason in result { topic_of(reason) is none }
+  claim every reason in result { is_due(reason, run, now) }
+  claim every name, fallbacks in run.record.misses {
+    has_if_due(result, :appeared(name), run, now)
+      and every item in fallbacks { has_if_due(result, :shadows(name, item), run, now) }
+  }
+
+  claim explains(result, :misses, run, now)
+
+  var reasons = List<Reason>()
+  for name, fallbacks in run.record.misses {
+    if now.has(name) { reasons.append(appearance_reasons(name, fallbacks, now)) }
+  }
+
+  reasons
+}
+
+// An item that's gone can't be shadowed, so one that was moved to `name` is said to have appeared.
+fn appearance_reasons(name: Name, fallbacks: Set<Name>, now: Snapshot) -> List<Reason> {
+  claim not result.is_empty()
+  claim every reason in result {
+    (reason == :appeared(name) and are_all_gone(fallbacks, now))
+      or (reason is :shadows(found, hidden)
+        and found == name
+        and fallbacks.has(hidden)
+        and now.items.has(hidden))
+  }
+
+  claim if are_all_gone(fallbacks, now) { result.has(:appeared(name)) }
+  claim every item in fallbacks {
+    if now.items.has(item) { result.has(:shadows(name, item)) }
+  }
+
+  var reasons = List<Reason>()
+  for item in fallbacks {
+    if now.items.has(item) { reasons.push(:shadows(name, item)) }
+  }
+
+  if reasons.is_empty() { [:appeared(name)] } else { reasons }
+}
+
+// If something that's gone was also read or listed, that has already given it a reason.
+fn check_reasons(run: Run, now: Snapshot) -> List<Reason> {
+  claim if checks_match(run.record, now) { result.is_empty() }
+  claim if result.is_empty() and reads_match(run.record, now) and listings_match(run.record, now) {
+    checks_match(run.record, now)
+  }
+
+  claim every reason in result { topic_of(reason) is none }
+  claim every reason in result { is_due(reason, run, now) }
+  claim every name, _ in run.record.item_checks {
+    has_if_due(result, :now_an_item(name), run, now)
+      and (run.record.reads.has(name) or has_if_due(result, :removed(name), run, now))
+  }
+
+  claim every name, _ in run.record.group_checks {
+    has_if_due(result, :now_a_group(name), run, now)
+      and (run.record.listings.has(name) or has_if_due(result, :group_removed(name), run, now))
+  }
+
+  claim explains(result, :checks, run, now)
+
+  var reasons = List<Reason>()
+  for name, was_item in run.record.item_checks {
+    if now.items.has(name) {
+      if not was_item { reasons.push(:now_an_item(name)) }
+    } else if was_item and not run.record.reads.has(name) {
+      reasons.push(:removed(name))
+    }
+  }
+
+  for name, was_group in run.record.group_checks {
+    if now.groups.has(name) {
+      if not was_group { reasons.push(:now_a_group(name)) }
+    } else if was_group and not run.record.listings.has(name) {
+      reasons.push(:group_removed(name))
+    }
+  }
+
+  reasons
+}
+
+fn search_reasons(run: Run, now: Snapshot, current: Matches) -> List<Reason> {
+  proved require answers_searches(current, run.record, now)
+  claim result.is_empty() == searches_match(run.record, now)
+  claim is_brief(result)
+  claim every reason in result { topic_of(reason) is some(:matches(_)) }
+  claim every reason in result { is_due(reason, run, now) }
+  claim every pattern, _ in run.record.searches { explains_search(result, pattern, run, now) }
+  claim explains(result, :searches, run, now) by { searches_are_explained(result, run, now) }
+
+  var reasons = List<Reason>()
+  for pattern, seen in run.record.searches {
+    invariant every topic: Topic {
+      count_about(reasons, topic)
+        <= if topic is :matches(other) and not _rest.has(other) { 5 } else { 0 }
+    }
+
+    invariant every other, _ in run.record.searches {
+      _rest.has(other) or explains_search(reasons, other, run, now)
+    }
+
+    invariant reasons.is_empty() == every other, earlier in run.record.searches {
+      _rest.has(other) or is_result(earlier, other, now)
+    }
+
+    found = match_reasons(pattern, seen, current[pattern])
+    proof counts_of_matches(pattern, seen, current[pattern], now)
+    prove found.is_empty() == is_result(seen, pattern, now)
+    prove explains_search(found, pattern, run, now)
+    reasons.append(found)
+  }
+
+  reasons
+}
+
+// Whether these include every reason that's due about one search.
+spec fn explains_search(reasons: [Reason], pattern: Pattern, run: Run, now: Snapshot) -> Bool {
+  (every added: Size {
+    every removed: Size {
+      has_if_due(reasons, :matches_changed(pattern, added, removed), run, now)
+    }
+  })
+    and every entry: Entry {
+      has_if_due(reasons, :match_added(pattern, entry), run, now)
+        and has_if_due(reasons, :match_removed(pattern, entry), run, now)
+    }
+}
+
+fn match_reasons(pattern: Pattern, seen: Set<Entry>, current: Set<Entry>) -> List<Reason> {
+  claim result.is_empty() == every entry: Entry { seen.has(entry) == current.has(entry) }
+  claim result.size <= 5
+  claim every reason in result { topic_of(reason) == :matches(pattern) }
+  claim if is_big_change(seen, current) {
+    result.size == 1
+      and result[0] is :matches_changed(searched, added, removed)
+      and searched == pattern
+      and added == count_only_in(current, seen)
+      and removed == count_only_in(seen, current)
+  }
+
+  claim is_big_change(seen, current) or every reason in result {
+    match reason {
+      :match_added(searched, entry) =>
+        searched == pattern and current.has(entry) and not seen.has(entry)
+      :match_removed(searched, entry) =>
+        searched == pattern and seen.has(entry) and not current.has(entry)
+      else => false
+    }
+  }
+
+  claim is_big_change(seen, current)
+    or every entry in current { seen.has(entry) or result.has(:match_added(pattern, entry)) }
+
+  claim is_big_change(seen, current) or every entry in seen {
+    current.has(entry) or result.has(:match_removed(pattern, entry))
+  }
+
+  match compare(seen, current) {
+    :few(added, removed) => removed.map(entry => Reason.match_removed(pattern, entry))
+      + added.map(entry => Reason.match_added(pattern, entry))
+    :many(added, removed) => [:matches_changed(pattern, added, removed)]
+  }
+}

@@ -56,38 +56,6 @@ internal fn reasons_to_rerun(run: Run, now: Snapshot, current: Matches) -> List<
   about_names + about_patterns
 }
 
-// The part of a run that a reason comes from.
-type Source = whole_run | reads | listings | misses | checks | searches
-
-spec fn source_of(reason: Reason, run: Run) -> Source {
-  opaque
-  match reason {
-    :new_test | :failed | :unfinished | :incomplete(_) | :empty_record => :whole_run
-    :changed(_) => :reads
-    :removed(item) => if run.record.reads.has(item) { :reads } else { :checks }
-    :group_removed(group) => if run.record.listings.has(group) { :listings } else { :checks }
-    :member_added(_, _) | :member_removed(_, _) | :group_changed(_, _, _) => :listings
-    :appeared(_) | :shadows(_, _) => :misses
-    :now_an_item(_) | :now_a_group(_) => :checks
-    :match_added(_, _) | :match_removed(_, _) | :matches_changed(_, _, _) => :searches
-  }
-}
-
-// Whether these include every reason that's due from one part of the run.
-spec fn explains(reasons: [Reason], source: Source, run: Run, now: Snapshot) -> Bool {
-  every reason: Reason {
-    source_of(reason, run) != source or has_if_due(reasons, reason, run, now)
-  }
-}
-
-spec fn has_summary_if_due(reasons: [Reason], group: Name, run: Run, now: Snapshot) -> Bool {
-  every added: Size {
-    every removed: Size {
-      has_if_due(reasons, :group_changed(group, added, removed), run, now)
-    }
-  }
-}
-
 // The reasons that hold whether or not anything has changed.
 fn run_reasons(run: Run) -> List<Reason> {
   claim result.is_empty() == is_complete_pass(run)
@@ -160,16 +128,6 @@ fn listing_reasons(run: Run, now: Snapshot) -> List<Reason> {
   }
 
   reasons
-}
-
-// Whether these include every reason that's due about one listing.
-spec fn explains_listing(reasons: [Reason], group: Name, run: Run, now: Snapshot) -> Bool {
-  has_if_due(reasons, :group_removed(group), run, now)
-    and has_summary_if_due(reasons, group, run, now)
-    and every member: Text {
-      has_if_due(reasons, :member_added(group, member), run, now)
-        and has_if_due(reasons, :member_removed(group, member), run, now)
-    }
 }
 
 fn member_reasons(group: Name, seen: Set<Text>, current: Set<Text>) -> List<Reason> {
@@ -323,19 +281,6 @@ fn search_reasons(run: Run, now: Snapshot, current: Matches) -> List<Reason> {
   }
 
   reasons
-}
-
-// Whether these include every reason that's due about one search.
-spec fn explains_search(reasons: [Reason], pattern: Pattern, run: Run, now: Snapshot) -> Bool {
-  (every added: Size {
-    every removed: Size {
-      has_if_due(reasons, :matches_changed(pattern, added, removed), run, now)
-    }
-  })
-    and every entry: Entry {
-      has_if_due(reasons, :match_added(pattern, entry), run, now)
-        and has_if_due(reasons, :match_removed(pattern, entry), run, now)
-    }
 }
 
 fn match_reasons(pattern: Pattern, seen: Set<Entry>, current: Set<Entry>) -> List<Reason> {

@@ -101,12 +101,3 @@ fn Record.saw_group(self, name: Name) -> Bool {
 fn Record.saw_no_group(self, name: Name) -> Bool {
   @misses.has(name) or @group_checks.get(name) == false
 }
-
-// Whether it passes as complete, though it says that some name both was and wasn't there. Only
-// scratch may come and go.
-spec fn Record.hides_conflict(self) -> Bool {
-  not @has_gap() and any name: Name {
-    not @is_scratch(name)
-      and ((@saw_item(name) and @saw_no_item(name)) or (@saw_group(name) and @saw_no_group(name)))
-  }
-}

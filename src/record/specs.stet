@@ -19,6 +19,15 @@ pub spec fn Record.is_scratch(self, name: Name) -> Bool {
   any made in @scratch { name == made or name.is_inside(made) }
 }
 
+// Whether it passes as complete, though it says that some name both was and wasn't there. Only
+// scratch may come and go. If this is private, Stet wrongly warns that nothing uses it.
+internal spec fn Record.hides_conflict(self) -> Bool {
+  not @has_gap() and any name: Name {
+    not @is_scratch(name)
+      and ((@saw_item(name) and @saw_no_item(name)) or (@saw_group(name) and @saw_no_group(name)))
+  }
+}
+
 // Whether a search missed one name, and then read the other.
 pub spec fn Record.used_instead(self, missing: Name, item: Name) -> Bool {
   @misses.get(missing) is some(fallbacks) and fallbacks.has(item)

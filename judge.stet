@@ -113,8 +113,9 @@ fn listing_reasons(run: Run, now: Snapshot) -> List<Reason> {
 
   var reasons = List<Reason>()
   for group, seen in run.record.listings {
-    invariant every name: Name {
-      count_about(reasons, :members(name)) <= if _rest.has(name) { 0 } else { 5 }
+    invariant every topic: Topic {
+      count_about(reasons, topic)
+        <= if topic is :members(other) and not _rest.has(other) { 5 } else { 0 }
     }
 
     invariant every name, _ in run.record.listings {
@@ -123,46 +124,15 @@ fn listing_reasons(run: Run, now: Snapshot) -> List<Reason> {
 
     match now.groups.get(group) {
       none => reasons.push(:group_removed(group))
-      some(current) => reasons.append(member_reasons(group, seen, current))
+      some(current) => {
+        found = member_reasons(group, seen, current)
+        prove explains_listing(found, group, run, now)  // This makes the proof quick and steady.
+        reasons.append(found)
+      }
     }
   }
 
   reasons
-}
-
-fn member_reasons(group: Name, seen: Set<Text>, current: Set<Text>) -> List<Reason> {
-  claim result.is_empty() == have_same_members(seen, current)
-  claim result.size <= 5
-  claim every reason in result { topic_of(reason) == :members(group) }
-  claim if is_big_change(seen, current) {
-    result.size == 1
-      and result[0] is :group_changed(name, added, removed)
-      and name == group
-      and added == count_only_in(current, seen)
-      and removed == count_only_in(seen, current)
-  }
-
-  claim is_big_change(seen, current) or every reason in result {
-    match reason {
-      :member_added(name, member) => name == group and current.has(member) and not seen.has(member)
-      :member_removed(name, member) =>
-        name == group and seen.has(member) and not current.has(member)
-      else => false
-    }
-  }
-
-  claim is_big_change(seen, current)
-    or every member in current { seen.has(member) or result.has(:member_added(group, member)) }
-
-  claim is_big_change(seen, current) or every member in seen {
-    current.has(member) or result.has(:member_removed(group, member))
-  }
-
-  match compare(seen, current) {
-    :few(added, removed) => added.map(member => Reason.member_added(group, member))
-      + removed.map(member => Reason.member_removed(group, member))
-    :many(added, removed) => [:group_changed(group, added, removed)]
-  }
 }
 
 fn miss_reasons(run: Run, now: Snapshot) -> List<Reason> {
@@ -283,38 +253,72 @@ fn search_reasons(run: Run, now: Snapshot, current: Matches) -> List<Reason> {
   reasons
 }
 
+fn member_reasons(group: Name, seen: Set<Text>, current: Set<Text>) -> List<Reason> {
+  claim every reason in result { topic_of(reason) == :members(group) }
+
+  difference_reasons(
+    seen,
+    current,
+    order: :additions_first,
+    addition: member => :member_added(group, member),
+    removal: member => :member_removed(group, member),
+    summary: (added, removed) => :group_changed(group, added, removed),
+  )
+}
+
 fn match_reasons(pattern: Pattern, seen: Set<Entry>, current: Set<Entry>) -> List<Reason> {
-  claim result.is_empty() == every entry: Entry { seen.has(entry) == current.has(entry) }
-  claim result.size <= 5
   claim every reason in result { topic_of(reason) == :matches(pattern) }
+
+  difference_reasons(
+    seen,
+    current,
+    order: :removals_first,
+    addition: entry => :match_added(pattern, entry),
+    removal: entry => :match_removed(pattern, entry),
+    summary: (added, removed) => :matches_changed(pattern, added, removed),
+  )
+}
+
+// A listing gives its additions first, and a search its removals. The difference has no meaning,
+// but each order is part of the answers that users get, so it has to stay (NOTES.md).
+type Order = additions_first | removals_first
+
+// Gives a reason for each member that came or went, or else one summary of a big change.
+fn difference_reasons<T: Key + Copy>(
+  seen: Set<T>,
+  current: Set<T>,
+  order: Order,
+  addition: pure fn(T) -> Reason,
+  removal: pure fn(T) -> Reason,
+  summary: pure fn(Size, Size) -> Reason,
+) -> List<Reason> {
+  claim result.is_empty() == every member: T { seen.has(member) == current.has(member) }
+  claim result.size <= 5
   claim if is_big_change(seen, current) {
     result.size == 1
-      and result[0] is :matches_changed(searched, added, removed)
-      and searched == pattern
-      and added == count_only_in(current, seen)
-      and removed == count_only_in(seen, current)
+      and result[0] == summary(count_only_in(current, seen), count_only_in(seen, current))
   }
 
   claim is_big_change(seen, current) or every reason in result {
-    match reason {
-      :match_added(searched, entry) =>
-        searched == pattern and current.has(entry) and not seen.has(entry)
-      :match_removed(searched, entry) =>
-        searched == pattern and seen.has(entry) and not current.has(entry)
-      else => false
-    }
+    (any member in current { not seen.has(member) and reason == addition(member) })
+      or any member in seen { not current.has(member) and reason == removal(member) }
   }
 
   claim is_big_change(seen, current)
-    or every entry in current { seen.has(entry) or result.has(:match_added(pattern, entry)) }
+    or every member in current { seen.has(member) or result.has(addition(member)) }
 
-  claim is_big_change(seen, current) or every entry in seen {
-    current.has(entry) or result.has(:match_removed(pattern, entry))
-  }
+  claim is_big_change(seen, current)
+    or every member in seen { current.has(member) or result.has(removal(member)) }
 
   match compare(seen, current) {
-    :few(added, removed) => removed.map(entry => Reason.match_removed(pattern, entry))
-      + added.map(entry => Reason.match_added(pattern, entry))
-    :many(added, removed) => [:matches_changed(pattern, added, removed)]
+    :few(added, removed) => {
+      additions = added.map(member => addition(member))
+      removals = removed.map(member => removal(member))
+      match order {
+        :additions_first => additions + removals
+        :removals_first => removals + additions
+      }
+    }
+    :many(added, removed) => [summary(added, removed)]
   }
 }

@@ -1,10 +1,12 @@
 // Finds what each of many patterns matches, without trying every entry on every pattern.
 
-import ./index { Clues, Index }
 import ./names { Entry }
 import ./patterns { Matcher, Pattern, has_clue, matches }
+import ./search/clues { Clues, lists_all_that_have }
+import ./search/hash { hashed }
+import ./search/index { Index }
+import ./search/tree { Tree, lists_all_that_fit, tip_of }
 import ./snapshot { Snapshot }
-import ./tree { Tree, lists_all_that_fit, tip_of }
 
 // A pattern is tried on each entry that has its rarest clue, if that's within its share of this
 // many tries for each entry. The others go in a tree, which costs about as much to take an entry
@@ -58,7 +60,7 @@ fn find_matches(patterns: Set<Pattern>, entries: [Entry]) -> Matches {
   claim every pattern, found in result { are_matches(found, pattern, entries) }
 
   matchers = patterns.map(pattern => Matcher(pattern))
-  by_clue = Index(clues_of(matchers), entries)
+  by_clue = clues_of(matchers).index(entries)
   most_tries = tries_per_entry * entries.size / max(matchers.size, 1)
   by_tip = tree_of(matchers, by_clue, most_tries).index(entries)
 
@@ -97,8 +99,8 @@ fn rare_clue(matcher: Matcher, index: Index, most_tries: Int) -> List<u8>? {
   claim if result is some(clue) { matcher.clues().has(clue) }
 
   clues = matcher.clues()
-  rarest = try clues.min_by(clue => index.holders(clue).size)
-  if index.holders(rarest).size <= most_tries { rarest } else { none }
+  rarest = try clues.min_by(clue => index.under(hashed(clue)).size)
+  if index.under(hashed(rarest)).size <= most_tries { rarest } else { none }
 }
 
 // A tree of the patterns that have no rare clue.
@@ -116,11 +118,11 @@ fn tree_of(matchers: [Matcher], index: Index, most_tries: Int) -> Tree {
 }
 
 fn matches_by_clue(matcher: Matcher, clue: [u8], entries: [Entry], index: Index) -> Set<Entry> {
-  proved require index.is_within(entries.size) and index.overlooks_none(clue, entries)
+  proved require index.is_within(entries.size) and lists_all_that_have(index, clue, entries)
   proved require any other in matcher.clues() { other == clue }
   claim are_matches(result, matcher.pattern, entries)
 
-  candidates = index.holders(clue)
+  candidates = index.under(hashed(clue))
 
   // Whatever matches has the clue, so it's among these.
   prove every at, entry in entries {

@@ -3,7 +3,7 @@
 # the package's claims again before it can be released. Nothing imports proved.stet.
 set -eu
 
-for file in *.stet src/*.stet src/proofs/*.stet; do
+for file in *.stet src/*.stet src/*/*.stet; do
   [ "$file" = proved.stet ] || awk '
     /^([a-z]+ )*fn / { head = $0 }
     /^ +proved require / && head ~ /^(pub|export) / { print FILENAME ": " head; found = 1 }

@@ -2,9 +2,11 @@
 // that begin with the same steps share a branch, and a path only goes down the branches that it
 // fits. So it doesn't matter how many other paths have each of a pattern's clues.
 
-import ./index { Clues, Hash, Index, empty_hash, hashed }
-import ./names { Entry }
-import ./patterns { Step, leads_to_end, spans }
+import ../names { Entry }
+import ../patterns { Step, leads_to_end, spans }
+import ./clues { Clues }
+import ./hash { Hash, empty_hash, hashed }
+import ./index { Index }
 
 // A branch is known by a hash of its steps. If two share one, there are just more entries to try.
 pub type Tree {
@@ -294,7 +296,7 @@ pub fn Tree.index(self, entries: [Entry]) -> Index {
     if @has(steps) { lists_all_that_fit(result, steps, entries) }
   }
 
-  var index = Index.empty()
+  var index = Index()
   if @height == 0 { return index }
 
   for at, entry in entries { index.add(at, @tips_for(entry)) }

@@ -1,5 +1,5 @@
-import ./names { Name }
-import ./patterns { Matcher, Pattern }
+import ../names { Name }
+import ../patterns { Matcher, Pattern }
 
 // Every text that's made of one to three of the parts.
 fn paths_of(parts: [Text]) -> List<Text> {

@@ -6,7 +6,8 @@ part record/calls, record/specs
 import json { Json }
 import ./gaps { Gap }
 import ./names { Entry, Name, could_be_member, top }
-import ./patterns { Matcher, Pattern, matches }
+import ./patterns { Pattern, matches }
+import ./search/matcher { Matcher }
 import ./snapshot { Fingerprint }
 
 // A test that was skipped, canceled or timed out is `unfinished`.

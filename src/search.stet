@@ -1,10 +1,11 @@
 // Finds what each of many patterns matches, without trying every entry on every pattern.
 
 import ./names { Entry }
-import ./patterns { Matcher, Pattern, has_clue, matches }
+import ./patterns { Pattern, matches }
 import ./search/clues { Clues, lists_all_that_have }
 import ./search/hash { hashed }
 import ./search/index { Index }
+import ./search/matcher { Matcher, has_clue }
 import ./search/tree { Tree, lists_all_that_fit, tip_of }
 import ./snapshot { Snapshot }
 
@@ -95,7 +96,7 @@ fn clues_of(matchers: [Matcher]) -> Clues {
 }
 
 // The pattern's rarest clue, if few enough entries have that to try them all.
-fn rare_clue(matcher: Matcher, index: Index, most_tries: Int) -> List<u8>? {
+fn rare_clue(matcher: Matcher, index: Index, most_tries: Int) -> [u8]? {
   claim if result is some(clue) { matcher.clues().has(clue) }
 
   clues = matcher.clues()
@@ -106,12 +107,12 @@ fn rare_clue(matcher: Matcher, index: Index, most_tries: Int) -> List<u8>? {
 // A tree of the patterns that have no rare clue.
 fn tree_of(matchers: [Matcher], index: Index, most_tries: Int) -> Tree {
   claim every matcher in matchers {
-    rare_clue(matcher, index, most_tries) is not none or result.has(matcher.steps())
+    rare_clue(matcher, index, most_tries) is not none or result.has(matcher.pieces)
   }
 
   var tree = Tree()
   for matcher in matchers {
-    if rare_clue(matcher, index, most_tries) is none { tree.add(matcher.steps()) }
+    if rare_clue(matcher, index, most_tries) is none { tree.add(matcher.pieces) }
   }
 
   tree
@@ -134,10 +135,10 @@ fn matches_by_clue(matcher: Matcher, clue: [u8], entries: [Entry], index: Index)
 
 fn matches_by_tip(matcher: Matcher, entries: [Entry], index: Index) -> Set<Entry> {
   proved require index.is_within(entries.size)
-    and lists_all_that_fit(index, matcher.steps(), entries)
+    and lists_all_that_fit(index, matcher.pieces, entries)
   claim are_matches(result, matcher.pattern, entries)
 
-  matches_among(index.under(tip_of(matcher.steps())), matcher, entries)
+  matches_among(index.under(tip_of(matcher.pieces)), matcher, entries)
 }
 
 fn matches_among(candidates: [Size], matcher: Matcher, entries: [Entry]) -> Set<Entry> {

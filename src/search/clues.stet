@@ -2,9 +2,9 @@
 // pattern, such as "conftest.py/" or "src/parser/test_", so only those entries can match it.
 
 import ../names { Entry }
-import ../patterns { has_clue }
 import ./hash { Hash, empty_hash, extended, hash_of, same_start_same_hash }
 import ./index { Index }
+import ./matcher { has_clue }
 
 pub type Clues {
   whole: Set<Hash>,

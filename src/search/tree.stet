@@ -1,20 +1,20 @@
 // Says which entries each of many patterns could match, by following them all at once. Patterns
-// that begin with the same steps share a branch, and a path only goes down the branches that it
+// that begin with the same pieces share a branch, and a path only goes down the branches that it
 // fits. So it doesn't matter how many other paths have each of a pattern's clues.
 
 import ../names { Entry }
-import ../patterns { Step, leads_to_end, spans }
 import ./clues { Clues }
 import ./hash { Hash, empty_hash, hashed }
 import ./index { Index }
+import ./pieces { Piece, leads_to_end, spans }
 
-// A branch is known by a hash of its steps. If two share one, there are just more entries to try.
+// A branch is known by a hash of its pieces. If two share one, there are just more entries to try.
 pub type Tree {
   clues: Clues,
   branches: Set<Hash>,
   // The branches at which some pattern ends.
   tips: Set<Hash>,
-  // The most steps that any pattern has.
+  // The most pieces that any pattern has.
   height: Size,
 }
 
@@ -22,8 +22,8 @@ const any_char_label: Hash = 1
 const any_chars_label: Hash = 2
 const any_parts_label: Hash = 3
 
-fn label_of(step: Step) -> Hash {
-  match step {
+fn label_of(piece: Piece) -> Hash {
+  match piece {
     :literal(clue) => hashed(clue)
     :any_char => any_char_label
     :any_chars => any_chars_label
@@ -35,12 +35,12 @@ fn child(branch: Hash, label: Hash) -> Hash {
   (branch.rotate_left(27) ^ label) *% 0x9e37_79b9_7f4a_7c15
 }
 
-// The branch that the first few steps lead to.
-pub spec fn branch_of(steps: [Step], count: Int) -> Hash {
+// The branch that the first few pieces lead to.
+pub spec fn branch_of(pieces: [Piece], count: Int) -> Hash {
   decreases max(count, 0)
 
-  if 0 < count <= steps.size {
-    child(branch_of(steps, count - 1), label_of(steps[count - 1]))
+  if 0 < count <= pieces.size {
+    child(branch_of(pieces, count - 1), label_of(pieces[count - 1]))
   } else {
     empty_hash
   }
@@ -50,43 +50,43 @@ pub fn Tree.new() -> Tree {
   Tree { clues: Clues(), branches: Set(), tips: Set(), height: 0 }
 }
 
-pub spec fn Tree.has(self, steps: [Step]) -> Bool {
-  steps.size <= @height
-    and @tips.has(branch_of(steps, steps.size))
-    and every done in 0..steps.size { @has_step(branch_of(steps, done), steps[done]) }
+pub spec fn Tree.has(self, pieces: [Piece]) -> Bool {
+  pieces.size <= @height
+    and @tips.has(branch_of(pieces, pieces.size))
+    and every done in 0..pieces.size { @has_piece(branch_of(pieces, done), pieces[done]) }
 }
 
-spec fn Tree.has_step(self, branch: Hash, step: Step) -> Bool {
-  @branches.has(child(branch, label_of(step)))
-    and if step is :literal(clue) { clue.size == 0 or @clues.has(clue) }
+spec fn Tree.has_piece(self, branch: Hash, piece: Piece) -> Bool {
+  @branches.has(child(branch, label_of(piece)))
+    and if piece is :literal(clue) { clue.size == 0 or @clues.has(clue) }
 }
 
-pub fn Tree.add(edit self, steps: [Step]) {
-  claim @has(steps)
-  claim every other: List<Step> {
+pub fn Tree.add(edit self, pieces: [Piece]) {
+  claim @has(pieces)
+  claim every other: List<Piece> {
     if (old self).has(other) { @has(other) }
   }
 
   var branch = empty_hash
-  for done, step in steps {
-    invariant branch == branch_of(steps, done)
-    invariant every earlier in 0..done { @has_step(branch_of(steps, earlier), steps[earlier]) }
+  for done, piece in pieces {
+    invariant branch == branch_of(pieces, done)
+    invariant every earlier in 0..done { @has_piece(branch_of(pieces, earlier), pieces[earlier]) }
     invariant every other: Hash {
-      every taken: Step {
-        if (old self).has_step(other, taken) { @has_step(other, taken) }
+      every taken: Piece {
+        if (old self).has_piece(other, taken) { @has_piece(other, taken) }
       }
     }
 
-    if step is :literal(clue) { @clues.add(clue) }
-    branch = child(branch, label_of(step))
+    if piece is :literal(clue) { @clues.add(clue) }
+    branch = child(branch, label_of(piece))
     @branches.add(branch)
   }
 
   @tips.add(branch)
-  @height = max(@height, steps.size)
+  @height = max(@height, pieces.size)
 }
 
-// For each branch, a flag at each position in a path where its steps could have ended.
+// For each branch, a flag at each position in a path where its pieces could have ended.
 type Places { flags: Map<Hash, List<Bool>> }
 
 spec fn Places.has(self, branch: Hash, at: Int) -> Bool {
@@ -109,11 +109,11 @@ fn Places.add(edit self, branch: Hash, at: Size) {
   ends[at] = true
 }
 
-// The tips whose steps could stand for the whole of this entry's path.
+// The tips whose pieces could stand for the whole of this entry's path.
 fn Tree.tips_for(self, entry: Entry) -> Set<Hash> {
-  claim every steps: List<Step> {
-    if @has(steps) and leads_to_end(steps, 0, Str(entry.name()) + "/", 0) {
-      result.has(branch_of(steps, steps.size))
+  claim every pieces: List<Piece> {
+    if @has(pieces) and leads_to_end(pieces, 0, Str(entry.name()) + "/", 0) {
+      result.has(branch_of(pieces, pieces.size))
     }
   }
 
@@ -122,13 +122,13 @@ fn Tree.tips_for(self, entry: Entry) -> Set<Hash> {
   places.add(empty_hash, 0)
   for done in 0..@height {
     // Each pattern that fits has been found, or has a place from which it can still finish.
-    invariant every steps: List<Step> {
-      if @has(steps) and leads_to_end(steps, 0, path, 0) {
-        if steps.size <= done {
-          found.has(branch_of(steps, steps.size))
+    invariant every pieces: List<Piece> {
+      if @has(pieces) and leads_to_end(pieces, 0, path, 0) {
+        if pieces.size <= done {
+          found.has(branch_of(pieces, pieces.size))
         } else {
           any at in 0..=path.size {
-            places.has(branch_of(steps, done), at) and leads_to_end(steps, done, path, at)
+            places.has(branch_of(pieces, done), at) and leads_to_end(pieces, done, path, at)
           }
         }
       }
@@ -157,12 +157,12 @@ fn Tree.add_tips(self, places: Places, end: Size, edit found: Set<Hash>) {
   }
 }
 
-// Takes each step that the tree has, from each of these places. A wildcard takes one pass over the
+// Takes each piece that the tree has, from each of these places. A wildcard takes one pass over the
 // path, however many positions it could start from.
 fn Tree.advance(self, places: Places, path: [u8]) -> Places {
   claim every branch, ends in places.flags {
-    every step: Step {
-      if @has_step(branch, step) { result.follows(branch, ends, step, path) }
+    every piece: Piece {
+      if @has_piece(branch, piece) { result.follows(branch, ends, piece, path) }
     }
   }
 
@@ -177,9 +177,9 @@ fn Tree.advance(self, places: Places, path: [u8]) -> Places {
   next
 }
 
-// Whether these include each place that the step leads to, from where its branch could have ended.
-spec fn Places.follows(self, branch: Hash, ends: [Bool], step: Step, path: [u8]) -> Bool {
-  @follows_before(path.size + 1, branch, ends, step, path)
+// Whether these include each place that the piece leads to, from where its branch could have ended.
+spec fn Places.follows(self, branch: Hash, ends: [Bool], piece: Piece, path: [u8]) -> Bool {
+  @follows_before(path.size + 1, branch, ends, piece, path)
 }
 
 spec fn Places.follows_before(
@@ -187,12 +187,12 @@ spec fn Places.follows_before(
   limit: Int,
   branch: Hash,
   ends: [Bool],
-  step: Step,
+  piece: Piece,
   path: [u8],
 ) -> Bool {
   every from in 0..ends.size {
     every to in 0..limit {
-      if ends[from] and spans(step, path, from, to) { @has(child(branch, label_of(step)), to) }
+      if ends[from] and spans(piece, path, from, to) { @has(child(branch, label_of(piece)), to) }
     }
   }
 }
@@ -200,14 +200,14 @@ spec fn Places.follows_before(
 fn Tree.pass_clues(self, branch: Hash, ends: [Bool], path: [u8], edit next: Places) {
   claim next.includes(old next)
   claim every clue: List<u8> {
-    if @has_step(branch, :literal(clue)) { next.follows(branch, ends, :literal(clue), path) }
+    if @has_piece(branch, :literal(clue)) { next.follows(branch, ends, :literal(clue), path) }
   }
 
   for from in 0..path.size {
     invariant every clue: List<u8> {
       every at in 0..from {
         if clue.size > 0
-            and @has_step(branch, :literal(clue))
+            and @has_piece(branch, :literal(clue))
             and ends.get(at) == true
             and path[at..].starts_with(clue) {
           next.has(child(branch, label_of(:literal(clue))), at + clue.size)
@@ -223,7 +223,7 @@ fn Tree.pass_clues_at(self, branch: Hash, from: Size, path: [u8], edit next: Pla
   require from <= path.size
   claim next.includes(old next)
   claim every clue: List<u8> {
-    if clue.size > 0 and @has_step(branch, :literal(clue)) and path[from..].starts_with(clue) {
+    if clue.size > 0 and @has_piece(branch, :literal(clue)) and path[from..].starts_with(clue) {
       next.has(child(branch, label_of(:literal(clue))), from + clue.size)
     }
   }
@@ -292,8 +292,8 @@ fn Places.pass_parts(edit self, branch: Hash, ends: [Bool], path: [u8]) {
 // Lists each entry under the tips that it reaches. This goes through the entries just once.
 pub fn Tree.index(self, entries: [Entry]) -> Index {
   claim result.is_within(entries.size)
-  claim every steps: List<Step> {
-    if @has(steps) { lists_all_that_fit(result, steps, entries) }
+  claim every pieces: List<Piece> {
+    if @has(pieces) { lists_all_that_fit(result, pieces, entries) }
   }
 
   var index = Index()
@@ -304,20 +304,20 @@ pub fn Tree.index(self, entries: [Entry]) -> Index {
   index
 }
 
-pub spec fn lists_all_that_fit(index: Index, steps: [Step], entries: [Entry]) -> Bool {
+pub spec fn lists_all_that_fit(index: Index, pieces: [Piece], entries: [Entry]) -> Bool {
   every at, entry in entries {
-    if leads_to_end(steps, 0, Str(entry.name()) + "/", 0) {
-      index.lists(branch_of(steps, steps.size), at)
+    if leads_to_end(pieces, 0, Str(entry.name()) + "/", 0) {
+      index.lists(branch_of(pieces, pieces.size), at)
     }
   }
 }
 
-// Where an index from `Tree.index` lists the entries that these steps could stand for.
-pub fn tip_of(steps: [Step]) -> Hash {
-  claim result == branch_of(steps, steps.size)
+// Where an index from `Tree.index` lists the entries that these pieces could stand for.
+pub fn tip_of(pieces: [Piece]) -> Hash {
+  claim result == branch_of(pieces, pieces.size)
 
   var branch = empty_hash
-  for step in steps { branch = child(branch, label_of(step)) }
+  for piece in pieces { branch = child(branch, label_of(piece)) }
 
   branch
 }

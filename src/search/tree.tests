@@ -1,5 +1,6 @@
 import ../names { Name }
-import ../patterns { Matcher, Pattern }
+import ../patterns { Pattern }
+import ./matcher { Matcher }
 
 // Every text that's made of one to three of the parts.
 fn paths_of(parts: [Text]) -> List<Text> {
@@ -15,20 +16,20 @@ test "a tree lists just the entries that each of its patterns matches" {
   entries = paths_of(["a", "b", "ab", "éb", "*"]).filter_map(name => Entry.parse(name))
 
   var tree = Tree()
-  for matcher in matchers { tree.add(matcher.steps()) }
+  for matcher in matchers { tree.add(matcher.pieces) }
   index = tree.index(entries)
   for matcher in matchers {
-    expect index.under(tip_of(matcher.steps())).map(at => entries[at])
+    expect index.under(tip_of(matcher.pieces)).map(at => entries[at])
       == entries.filter(entry => matcher.accepts(entry))
   }
 }
 
 test "no pattern makes a tree hang" {
   piece = each("*a", "**/a/", "**/", "*?", "**/*/")
-  steps = Matcher(Pattern("{piece.repeat(each(30, 100_000))}b")).steps()
+  pieces = Matcher(Pattern("{piece.repeat(each(30, 100_000))}b")).pieces
   entries: List<Entry> = [:item(Name("a".repeat(200))), :item(Name("{"a/".repeat(59)}a"))]
 
   var tree = Tree()
-  tree.add(steps)
-  expect tree.index(entries).under(tip_of(steps)).is_empty()
+  tree.add(pieces)
+  expect tree.index(entries).under(tip_of(pieces)).is_empty()
 }

@@ -280,7 +280,8 @@ pub fn Record.checked_group(edit self, name: Str, is_group: Bool) {
 
 type Question = is_item | is_group
 
-fn Record.add_check(edit self, question: Question, take name: Name, answer: Bool) {
+// This is inline so that each caller pays only for its own question.
+inline fn Record.add_check(edit self, question: Question, take name: Name, answer: Bool) {
   in_scratch = @scratch_covers(name)
   if not in_scratch and @saw_otherwise(question, name, answer) {
     @gaps.add(:changed_during_run(name))

@@ -1,15 +1,29 @@
 // Finds what each of many patterns matches, without trying every entry on every pattern.
+//
+// patterns.stet has the rule for what matches. `find_matches` gets there by this route, and the
+// files named here are in search/.
+//
+// 1. Each pattern is cut into pieces (pieces.stet). "fx/*.json" becomes the literal "fx/", a star
+//    and the literal ".json/", since both patterns and paths are given a slash at the end.
+// 2. One pass over the entries notes which of them have each literal (literals.stet). If few have a
+//    pattern's rarest literal, those are its candidates.
+// 3. The other patterns go in a tree, and a second pass takes each entry down it (tree.stet). The
+//    entries that get to the end of a pattern are its candidates.
+// 4. Each pattern is tried on each of its candidates (matcher.stet), which gives its matches.
+//
+// Both passes fill in an index (index.stet), whose keys are hashes (hash.stet). They may give too
+// many candidates, which only costs time, and are proved never to leave out a match.
 
 import ./names { Entry }
 import ./patterns { Pattern, matches }
-import ./search/clues { Clues, lists_all_that_have }
 import ./search/hash { hashed }
 import ./search/index { Index }
-import ./search/matcher { Matcher, has_clue }
-import ./search/tree { Tree, lists_all_that_fit, tip_of }
+import ./search/literals { Literals, lists_all_that_have }
+import ./search/matcher { Matcher, has_literal }
+import ./search/tree { Tree, key_of, lists_all_that_fit }
 import ./snapshot { Snapshot }
 
-// A pattern is tried on each entry that has its rarest clue, if that's within its share of this
+// A pattern is tried on each entry that has its rarest literal, if that's within its share of this
 // many tries for each entry. The others go in a tree, which costs about as much to take an entry
 // through.
 const tries_per_entry = 10
@@ -61,9 +75,9 @@ fn find_matches(patterns: Set<Pattern>, entries: [Entry]) -> Matches {
   claim every pattern, found in result { are_matches(found, pattern, entries) }
 
   matchers = patterns.map(pattern => Matcher(pattern))
-  by_clue = clues_of(matchers).index(entries)
+  by_literal = literals_of(matchers).index(entries)
   most_tries = tries_per_entry * entries.size / max(matchers.size, 1)
-  by_tip = tree_of(matchers, by_clue, most_tries).index(entries)
+  by_tree = tree_of(matchers, by_literal, most_tries).index(entries)
 
   var all = Matches()
   for done, matcher in matchers {
@@ -73,72 +87,77 @@ fn find_matches(patterns: Set<Pattern>, entries: [Entry]) -> Matches {
     // Either way of searching gives just the pattern's matches.
     invariant every pattern, found in all { are_matches(found, pattern, entries) }
 
-    all[matcher.pattern] = match rare_clue(matcher, by_clue, most_tries) {
-      some(clue) => matches_by_clue(matcher, clue, entries, by_clue)
-      none => matches_by_tip(matcher, entries, by_tip)
+    all[matcher.pattern] = match rare_literal(matcher, by_literal, most_tries) {
+      some(literal) => matches_by_literal(matcher, literal, entries, by_literal)
+      none => matches_by_tree(matcher, entries, by_tree)
     }
   }
 
   all
 }
 
-fn clues_of(matchers: [Matcher]) -> Clues {
+fn literals_of(matchers: [Matcher]) -> Literals {
   claim every matcher in matchers {
-    every clue in matcher.clues() { result.has(clue) }
+    every literal in matcher.literals() { result.has(literal) }
   }
 
-  var clues = Clues()
+  var literals = Literals()
   for matcher in matchers {
-    for clue in matcher.clues() { clues.add(clue) }
+    for literal in matcher.literals() { literals.add(literal) }
   }
 
-  clues
+  literals
 }
 
-// The pattern's rarest clue, if few enough entries have that to try them all.
-fn rare_clue(matcher: Matcher, index: Index, most_tries: Int) -> [u8]? {
-  claim if result is some(clue) { matcher.clues().has(clue) }
+// The pattern's rarest literal, if few enough entries have that to try them all.
+fn rare_literal(matcher: Matcher, index: Index, most_tries: Int) -> [u8]? {
+  claim if result is some(literal) { matcher.literals().has(literal) }
 
-  clues = matcher.clues()
-  rarest = try clues.min_by(clue => index.under(hashed(clue)).size)
+  literals = matcher.literals()
+  rarest = try literals.min_by(literal => index.under(hashed(literal)).size)
   if index.under(hashed(rarest)).size <= most_tries { rarest } else { none }
 }
 
-// A tree of the patterns that have no rare clue.
+// A tree of the patterns that have no rare literal.
 fn tree_of(matchers: [Matcher], index: Index, most_tries: Int) -> Tree {
   claim every matcher in matchers {
-    rare_clue(matcher, index, most_tries) is not none or result.has(matcher.pieces)
+    rare_literal(matcher, index, most_tries) is not none or result.has(matcher.pieces)
   }
 
   var tree = Tree()
   for matcher in matchers {
-    if rare_clue(matcher, index, most_tries) is none { tree.add(matcher.pieces) }
+    if rare_literal(matcher, index, most_tries) is none { tree.add(matcher.pieces) }
   }
 
   tree
 }
 
-fn matches_by_clue(matcher: Matcher, clue: [u8], entries: [Entry], index: Index) -> Set<Entry> {
-  proved require index.is_within(entries.size) and lists_all_that_have(index, clue, entries)
-  proved require any other in matcher.clues() { other == clue }
+fn matches_by_literal(
+  matcher: Matcher,
+  literal: [u8],
+  entries: [Entry],
+  index: Index,
+) -> Set<Entry> {
+  proved require index.is_within(entries.size) and lists_all_that_have(index, literal, entries)
+  proved require any other in matcher.literals() { other == literal }
   claim are_matches(result, matcher.pattern, entries)
 
-  candidates = index.under(hashed(clue))
+  candidates = index.under(hashed(literal))
 
-  // Whatever matches has the clue, so it's among these.
+  // Whatever matches has the literal, so it's among these.
   prove every at, entry in entries {
-    if matches(matcher.pattern, entry) { has_clue(entry, clue) and candidates.has(at) }
+    if matches(matcher.pattern, entry) { has_literal(entry, literal) and candidates.has(at) }
   }
 
   matches_among(candidates, matcher, entries)
 }
 
-fn matches_by_tip(matcher: Matcher, entries: [Entry], index: Index) -> Set<Entry> {
+fn matches_by_tree(matcher: Matcher, entries: [Entry], index: Index) -> Set<Entry> {
   proved require index.is_within(entries.size)
     and lists_all_that_fit(index, matcher.pieces, entries)
   claim are_matches(result, matcher.pattern, entries)
 
-  matches_among(index.under(tip_of(matcher.pieces)), matcher, entries)
+  matches_among(index.under(key_of(matcher.pieces)), matcher, entries)
 }
 
 fn matches_among(candidates: [Size], matcher: Matcher, entries: [Entry]) -> Set<Entry> {

@@ -1,5 +1,5 @@
-// Texts are known by their hashes, since a hash can be extended by a byte at no cost. If two texts
-// share one, there are just more entries to try.
+// In a search, texts are known by their hashes, since a hash can be extended by a byte at no cost.
+// If two texts share one, there are just more entries to try.
 
 pub type Hash = u64
 

@@ -23,33 +23,33 @@ pub fn Matcher.accepts(self, entry: Entry) -> Bool {
 }
 
 // The runs of plain text in the pattern. The path of each entry that it matches has them all.
-pub fn Matcher.clues(self) -> List<[u8]> {
-  claim every clue in result {
-    clue.size > 0 and every entry: Entry {
-      if matches(@pattern, entry) { has_clue(entry, clue) }
+pub fn Matcher.literals(self) -> List<[u8]> {
+  claim every literal in result {
+    literal.size > 0 and every entry: Entry {
+      if matches(@pattern, entry) { has_literal(entry, literal) }
     }
   }
 
-  var clues = List<[u8]>()
+  var literals = List<[u8]>()
   for number, piece in @pieces {
     if piece is :literal(text) {
       prove every entry: Entry {
-        if matches(@pattern, entry) { has_clue(entry, text) }
+        if matches(@pattern, entry) { has_literal(entry, text) }
       } by {
         passes_each_piece(@pieces, number, Str(entry.name()) + "/")
       }
 
-      clues.push(text)
+      literals.push(text)
     }
   }
 
-  clues
+  literals
 }
 
 // Whether the entry's path has this run of text in it.
-pub spec fn has_clue(entry: Entry, clue: [u8]) -> Bool {
+pub spec fn has_literal(entry: Entry, literal: [u8]) -> Bool {
   spec path = Str(entry.name()) + "/"
-  any at in 0..path.size { path[at..].starts_with(clue) }
+  any at in 0..path.size { path[at..].starts_with(literal) }
 }
 
 // This never backtracks, so no pattern can make it hang. It takes the pieces from the last to the

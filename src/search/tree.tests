@@ -19,7 +19,7 @@ test "a tree lists just the entries that each of its patterns matches" {
   for matcher in matchers { tree.add(matcher.pieces) }
   index = tree.index(entries)
   for matcher in matchers {
-    expect index.under(tip_of(matcher.pieces)).map(at => entries[at])
+    expect index.under(key_of(matcher.pieces)).map(at => entries[at])
       == entries.filter(entry => matcher.accepts(entry))
   }
 }
@@ -31,5 +31,5 @@ test "no pattern makes a tree hang" {
 
   var tree = Tree()
   tree.add(pieces)
-  expect tree.index(entries).under(tip_of(pieces)).is_empty()
+  expect tree.index(entries).under(key_of(pieces)).is_empty()
 }

@@ -34,7 +34,7 @@ pub fn Name.parse(text: Str) -> Name? { spelled_name(text) }
 // the package, Stet can't prove a function that both calls this directly and names it in a claim.
 fn spelled_name(text: Str) -> Name? {
   claim (result is none) == (text.starts_with("/") or text.bytes.parts('/').has(".."))
-  claim if result is some(name) { steps(Str(name)) == steps(text) }
+  claim if result is some(name) { real_parts(Str(name)) == real_parts(text) }
 
   // A name that's written out reads back.
   claim every name: Name {
@@ -49,14 +49,16 @@ fn spelled_name(text: Str) -> Name? {
   if parts.is_empty() { return top }
 
   spelling = parts.join("/")
-  prove parts == steps(text)
-  proof splits_again(steps(text))
+  prove parts == real_parts(text)
+  proof splits_again(real_parts(text))
   proof bad_starts_are_bad_parts(spelling)
   Name.of(spelling)
 }
 
 // The parts of a path that lead somewhere.
-spec fn steps(text: [u8]) -> [[u8]] { text.parts('/').filter(part => part != "" and part != ".") }
+spec fn real_parts(text: [u8]) -> [[u8]] {
+  text.parts('/').filter(part => part != "" and part != ".")
+}
 
 // Reads a name that could be an item's, or be missing. The top group's can't.
 pub fn Name.parse_below_top(text: Str) -> Name? {

@@ -26,23 +26,23 @@ test "a name is a member of its parent" {
   expect Name("a/b").as_group_member() == "b/"
 }
 
-table Piece | text: Str {
-  letter    | "a"
-  accented  | "é"
-  dot       | "."
-  slash     | "/"
+table Symbol | text: Str {
+  letter     | "a"
+  accented   | "é"
+  dot        | "."
+  slash      | "/"
 }
 
-fn text_of(pieces: [Piece]) -> Text { pieces.map(piece => piece.text).join("") }
+fn text_of(symbols: [Symbol]) -> Text { symbols.map(symbol => symbol.text).join("") }
 
-test "any text is refused or has a spelling that reads back" (pieces: List<Piece>) {
-  text = text_of(pieces)
+test "any text is refused or has a spelling that reads back" (symbols: List<Symbol>) {
+  text = text_of(symbols)
   expect (Name.parse(text) is none) == (text.starts_with("/") or text.split('/').has(".."))
   if Name.parse(text) is some(name) { expect Name.parse(Str(name)) == name }
 }
 
-test "each step up from any name drops just its last part" (pieces: List<Piece>) {
-  text = text_of(pieces)
+test "each step up from any name drops just its last part" (symbols: List<Symbol>) {
+  text = text_of(symbols)
   var name = Name.parse(text) else return
   var parts = text.split('/').filter(part => part != "" and part != ".")
   while not parts.is_empty() {

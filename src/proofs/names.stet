@@ -4,24 +4,24 @@ part of names
 
 // Two spellings of one path are never two names, so a miss can't overlook a new item. And two paths
 // are never one name, so an item can't be taken for another.
-pub proof fn same_steps_same_name(one: Str, other: Str) {
+pub proof fn same_parts_same_name(one: Str, other: Str) {
   claim if Name.parse(one) is some(first) and Name.parse(other) is some(second) {
-    (first == second) == (steps(one) == steps(other))
+    (first == second) == (real_parts(one) == real_parts(other))
   } by {
     if Name.parse(one) is some(first) and Name.parse(other) is some(second) {
-      steps_spell_name(first)
-      steps_spell_name(second)
+      parts_spell_name(first)
+      parts_spell_name(second)
     }
   }
 }
 
-proof fn steps_spell_name(name: Name) {
+proof fn parts_spell_name(name: Name) {
   spec text = Str(name)
 
-  claim (name == top) == (steps(text).size == 0)
-  claim name == top or steps(text).join("/") == text
+  claim (name == top) == (real_parts(text).size == 0)
+  claim name == top or real_parts(text).join("/") == text
 
-  prove name == top or steps(text) == text.bytes.parts('/')
+  prove name == top or real_parts(text) == text.bytes.parts('/')
 }
 
 // Going by positions, as `is_canonical` does, finds the same faults as splitting.

@@ -99,45 +99,7 @@ thing that's true:
 
 Neither depends on contents, so also record each item that the test goes on to read.
 
-```stet
-import local/rerun { Record, Run, Snapshot }
-
-fn main() {
-  var before = Snapshot()
-  before.add("fx/a.json", "5e0a")
-  before.add("data/big.bin", "9f2c")
-
-  var record = Record()
-  record.searched_by_pattern("fx/*.json", ["fx/a.json"])
-  record.read("fx/a.json", "5e0a")
-  record.checked_item("data/big.bin", true)
-  record.checked_group("plugins", false)
-
-  var runs = Map<Text, Run>()
-  runs["fixtures"] = Run { verdict: :passed, record }
-
-  var now = Snapshot()
-  now.add("fx/a.json", "5e0a")
-  now.add("fx/b.json", "77b0")
-  now.add("fx/README", "c3e1")
-  now.add("data/big.bin", "41d8")
-  now.add_group("plugins")
-
-  plan = rerun.plan(["fixtures"], runs, before: before, now: now)
-  for name, reasons in plan.reruns {
-    for reason in reasons { Console.print("run {name}: {reason}") }
-  }
-
-  for item, change in plan.unwatched { Console.print("unwatched: {item} was {change.name}") }
-}
-```
-
-```text
-run fixtures: plugins is now a group
-run fixtures: fx/b.json now matches fx/*.json
-unwatched: fx/README was created
-unwatched: data/big.bin was edited
-```
+demo/searches.stet is an example.
 
 A check stands while its answer is the same. A search stands while the same names match, whether or
 not the groups along the way exist. A pattern is spelled like a name, so `./a//*.json` is
@@ -168,37 +130,7 @@ anything. So a leftover is still reported, and none of that keeps a record from 
 views of scratch don't make a record incomplete. Other tests that see the same name are judged as
 usual.
 
-```stet
-import local/rerun { Record, Run, Snapshot }
-
-fn main() {
-  var before = Snapshot()
-  before.add("t.py", "9f2c")
-
-  // The test deleted scratch.tmp when it was done, and left work/log.txt behind.
-  var record = Record()
-  record.read("t.py", "9f2c")
-  record.made("scratch.tmp")
-  record.read("scratch.tmp", "5e0a")
-  record.made("work")
-  record.read("work/log.txt", "41d8")
-
-  var runs = Map<Text, Run>()
-  runs["export"] = Run { verdict: :passed, record }
-
-  var now = copy before
-  now.add("work/log.txt", "77b0")
-
-  plan = rerun.plan(["export"], runs, before: before, now: now)
-  for name in plan.skipped { Console.print("skip {name}") }
-  for item, change in plan.unwatched { Console.print("unwatched: {item} was {change.name}") }
-}
-```
-
-```text
-skip export
-unwatched: work/log.txt was created
-```
+demo/scratch.stet is an example.
 
 These still count:
 

@@ -78,6 +78,12 @@ for number in $(seq "$(grep -c '^```stet' README.md)"); do
   readme_block stet "$number" | try "example_$number" "$(readme_block text "$number")"
 done
 
+# Each of these has a test in demo/ that says what it prints.
+for demo in searches scratch; do
+  sed 's|^import rerun|import local/rerun|' "demo/$demo.stet" |
+    try "demo_of_$demo" "$(stet run "demo/$demo.stet")"
+done
+
 try adds_a_group 2 <<'END'
 import local/rerun { Snapshot }
 

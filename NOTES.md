@@ -44,13 +44,13 @@ Watching:
 
 Names and patterns:
 - An empty group isn't the same as a missing one, and a name may be both an item and a group.
-- Patterns with different spellings are different patterns, even if they match the same names, as
-  `a/**` and `a/**/**` do.
+- Two patterns can match the same names and still be different patterns, as `a/**` and `a/**/**`
+  are.
 
 Recording:
-- Recording never fails. A call with a bad name, member, pattern or found name makes the record
-  incomplete, and what it got wrong isn't recorded. The cause quotes the first bad member or found
-  name.
+- Recording never fails. An observation with a bad name, member, pattern or found name is left out
+  of the record as a whole. The cause that it leaves quotes the first bad member or found name.
+- A no to "is `.` a group" is recorded, and its test is always rerun with ". is now a group".
 - A test with two views of one name still watches that name. The later of two fingerprints,
   listings, answers or results is the one that's kept.
 - Only views of the same name are compared, and a search by pattern only with itself. A test that

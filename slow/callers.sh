@@ -11,21 +11,21 @@ package=$PWD
 work=$(mktemp -d)
 trap 'rm -rf "$work"' EXIT
 
-# Takes a name, the expected output, and the program on standard input. `--fresh` keeps proofs from
-# earlier runs out of it, since a user wouldn't have those.
+# Takes a name, the expected output, any commands to run in place of the released program, and the
+# source on standard input. `--fresh` keeps proofs from earlier runs out of it, since a user
+# wouldn't have those.
 try() (
   [ "${only:-$1}" = "$1" ] || exit 0
   echo "$1"
-  stet new "$work/$1" tool > /dev/null
+  stet new "$work/$1" tool empty > /dev/null
   cd "$work/$1"
-  rm -rf src/* test/*
   cat > src/main.stet
   stet add "$package" local/rerun
   stet needs src/main.stet --fix
   stet release --fresh
   rm -rf proofs
   stet prove --thorough --fresh
-  printed=$(out/main)
+  printed=$(sh -ec "${3:-out/main}")
   [ "$printed" = "$2" ] || { echo "$1 printed: $printed"; exit 1; }
 )
 
@@ -74,9 +74,7 @@ readme_block() {
     is_inside' README.md
 }
 
-for number in $(seq "$(grep -c '^```stet' README.md)"); do
-  readme_block stet "$number" | try "example_$number" "$(readme_block text "$number")"
-done
+readme_block stet 1 | try readme "$(readme_block text 1)" "$(readme_block sh 2)"
 
 # Each of these has a test in demo/ that says what it prints.
 for demo in searches scratch; do

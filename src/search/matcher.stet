@@ -60,7 +60,6 @@ fn Matcher.fits_path(self, path: [u8]) -> Bool {
   var fits_from = List.filled(path.size + 1, false)
   fits_from[path.size] = true
   for number, piece in reverse @pieces {
-    invariant fits_from.size == path.size + 1
     invariant every at in 0..=path.size { fits_from[at] == leads_to_end(@pieces, number, path, at) }
 
     put_first(piece, path, edit fits_from)
@@ -93,8 +92,6 @@ fn put_first(piece: Piece, path: [u8], edit fits_from: [Bool]) {
         text.size <= path.size - at and fits_from[at + text.size] and path[at..].starts_with(text)
     }
     :any_char => for at in 0..fits_from.size {
-      invariant are_updated(fits_from, 0, at, piece, path, old fits_from)
-
       fits_from[at] =
         path[at..].decode_char(0) is some((_, size)) and path[at] != '/' and fits_from[at + size]
     }
@@ -106,7 +103,6 @@ fn put_first(piece: Piece, path: [u8], edit fits_from: [Bool]) {
     :any_parts => {
       var fits_from_next_part = false
       for at in reverse 0..path.size {
-        invariant are_updated(fits_from, at, fits_from.size, piece, path, old fits_from)
         invariant fits_from_next_part
           == any to in at + 1..=path.size { path[to - 1] == '/' and (old fits_from)[to] }
 

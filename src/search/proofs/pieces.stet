@@ -60,22 +60,6 @@ proof fn double_stars_fit(text: [u8], from: Int, to: Int, path: [u8], at: Int) {
   }
 }
 
-// A star stands for nothing, or takes one byte and is still there.
-proof fn star_leads_on(pieces: [Piece], done: Int, path: [u8], at: Int) {
-  require 0 <= done < pieces.size, pieces[done] is :any_chars, 0 <= at <= path.size
-  claim leads_to_end(pieces, done, path, at)
-    == (leads_to_end(pieces, done + 1, path, at)
-      or (starts_in_part(path[at..]) and leads_to_end(pieces, done, path, at + 1)))
-}
-
-// A double star stands for nothing, or takes one part and is still there.
-proof fn double_star_leads_on(pieces: [Piece], done: Int, path: [u8], at: Int) {
-  require 0 <= done < pieces.size, pieces[done] is :any_parts, 0 <= at <= path.size
-  claim leads_to_end(pieces, done, path, at)
-    == (leads_to_end(pieces, done + 1, path, at)
-      or (path[at..].find('/') is some(slash) and leads_to_end(pieces, done, path, at + slash + 1)))
-}
-
 proof fn pieces_fit_like_text(
   pieces: [Piece],
   text: [u8],
@@ -101,12 +85,10 @@ proof fn pieces_fit_like_text(
         pieces_fit_like_text(pieces, text, cuts, done + 1, path, at + utf8_width(path[at]))
       }
       :any_chars => {
-        star_leads_on(pieces, done, path, at)
         pieces_fit_like_text(pieces, text, cuts, done + 1, path, at)
         if at < path.size { pieces_fit_like_text(pieces, text, cuts, done, path, at + 1) }
       }
       :any_parts => {
-        double_star_leads_on(pieces, done, path, at)
         double_stars_fit(text, cuts[done], cuts[done + 1], path, at)
         pieces_fit_like_text(pieces, text, cuts, done + 1, path, at)
         if path[at..].find('/') is some(slash) {

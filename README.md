@@ -116,10 +116,10 @@ These things are proved:
 - **Which tests run.** Each test is either rerun or skipped, in the order given. It's skipped
   exactly when it passed, its record is complete and not empty, and every observation in that record
   would get the same answer now. So new tests are always run.
-- **What always gets a test rerun,** whatever else is recorded, and even after saving. Creating
-  something that it missed does, or that matches its pattern and wasn't found, or that a check said
-  wasn't there. So does changing an item that it read, or removing a group that it made a name in.
-  The only exceptions are those for [scratch](#scratch).
+- **No missed change.** A test is always rerun once something is created that it missed, that a
+  check told it wasn't there, or that matches its pattern and wasn't found. It's also rerun once an
+  item that it read changes, or a group that it made a name in is removed. That holds whatever else
+  is recorded, and after saving. The only exceptions are those for [scratch](#scratch).
 - **The reasons.** A test that's rerun gets every reason that applies and at least one, and each is
   true, counts included. It never gets more than five about one group's members or one pattern's
   matches, since six or more become one summary.
@@ -129,7 +129,7 @@ These things are proved:
 - **Records.** A complete record holds just what it was given, apart from what's said under
   [scratch](#scratch). It becomes incomplete in just the [ways below](#the-calls), and stays so.
 - **Scratch.** A test's scratch is just the names that it has made so far, and what's inside them.
-  Reading it, listing it or getting a yes about it leaves the record as it was.
+  Reading it, listing it with no bad member or getting a yes about it leaves the record as it was.
 - **Names, patterns and snapshots.** Names are spelled and refused as described below, and a pattern
   finds exactly what matches it. A snapshot holds just what was added and the groups above that, and
   each group lists just its direct members.
